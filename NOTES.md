@@ -1,0 +1,21 @@
+# Notes
+
+## Open questions about the spec
+- **What does a crashed controller's equipment do?** The spec doesn't say. Here the door's lamp and
+  dispatch's signal go dark, and the hook stays where it is. Darkness takes nothing back: a forklift
+  may still be inside, and a driver who has seen "go" may still pull away.
+- **May a trailer dock while dispatch is down?** Here it may not: it waits in the yard for dispatch's
+  "enter" signal. Otherwise one trailer could replace another unseen, and inherit its clearance.
+- **Is answering an old message a change?** Here it isn't. A controller that hasn't yet heard of a
+  newer visit repeats its old answer, which is itself an old message and changes nothing.
+- **Can a hook jam, a sensor lie or saved data be lost?** The spec lists only lost, late and repeated
+  messages, and crashes. So here they can't, and a hook has moved by the time it's reported.
+
+## Rules that must always hold
+1. Departure is never authorized while loading is permitted.
+2. The hook is on whenever loading is permitted, and stays on until the door has confirmed that this
+   trailer's loading is over, however long that takes.
+3. No trailer is cleared to leave with a forklift inside, with the hook on, or before it's loaded.
+4. A message from an earlier trailer's visit changes nothing, even just after a restart.
+5. Once the network and the controllers recover, a finished trailer gets to leave, and the next one
+   gets to dock and load.
