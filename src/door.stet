@@ -1,0 +1,23 @@
+// The door's rules. It permits loading once for each visit, after it hears that the hook is on.
+import ./protocol { Message, Visit }
+
+// All that the door knows. It's saved before the lamp changes or a message is sent.
+pub data Door { visit: Visit = 0, permits_loading: Bool = false }
+
+// Handles a message, and returns the one to send.
+pub fn Door.receive(edit self, message: Message) -> Message? {
+  if message.kind is not :hooked or message.visit < @visit { return none }
+  if message.visit > @visit {
+    @visit = message.visit
+    @permits_loading = true
+  }
+
+  if @permits_loading { none } else { Message { kind: :closed, visit: @visit } }
+}
+
+// Reads the crew's "finished" switch, and returns the message to send.
+pub fn Door.wake(edit self, is_crew_finished: Bool) -> Message? {
+  if not (@permits_loading and is_crew_finished) { return none }
+  @permits_loading = false
+  Message { kind: :closed, visit: @visit }
+}

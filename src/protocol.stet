@@ -1,0 +1,26 @@
+// The three controllers, and the messages between them. One visit goes like this:
+//
+//     dispatch --docked--> restraint --hooked--> door
+//     dispatch <-released- restraint <--closed-- door
+//
+// `docked` and `hooked` are questions, which are repeated until `released` and `closed` answer
+// them. Each message states a fact about one visit that has already been saved, so it does no harm
+// if it comes late or twice.
+
+pub type Node = door | restraint | dispatch
+
+// Dispatch numbers the visits from 1, and never uses a number twice. 0 means "no visit yet".
+pub type Visit = Int where it >= 0
+
+pub table Kind | from: Node | to: Node {
+  docked       | :dispatch  | :restraint  // A trailer is in the bay.
+  hooked       | :restraint | :door       // The hook is on.
+  closed       | :door      | :restraint  // Loading is over, and won't be permitted again.
+  released     | :restraint | :dispatch   // The hook is off, and won't go on again.
+}
+
+pub data Message { kind: Kind, visit: Visit }
+
+Message is Shown {
+  fn text(self) -> Text { "{@kind}({@visit})" }
+}
