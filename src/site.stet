@@ -1,0 +1,160 @@
+// Everything at one loading bay apart from the network: the controllers, their equipment and the
+// trailer. It changes one event at a time, and has no clock.
+import ./dispatch { Dispatch, Signal }
+import ./door { Door }
+import ./protocol { Message, Node }
+import ./restraint { Restraint }
+
+// What the controllers have saved. They keep nothing else, so this is all that they restart with.
+pub data Saved {
+  door: Door = Door {},
+  restraint: Restraint = Restraint {},
+  dispatch: Dispatch = Dispatch {},
+}
+
+// What the controllers drive.
+pub data Equipment { is_lamp_on: Bool = false, is_hook_on: Bool = false, signal: Signal = :enter }
+
+// The forklift is taken to be inside from the moment that the lamp comes on until the crew
+// finishes.
+pub type Crew = waiting | loading | finished
+
+// A driver who has once seen "go" is cleared, even if the signal then goes dark.
+pub data Trailer { crew: Crew = :waiting, is_cleared: Bool = false }
+
+// A controller saves, then drives its equipment, and then sends. It can crash before any of those.
+pub type CrashPoint = before_save | before_output | before_send
+
+// A failing controller works until it next has something to save, and then crashes partway.
+pub type Power = up | failing(CrashPoint) | down
+
+pub type Event =
+  | dock
+  | finish
+  | leave
+  | crash(Node)
+  | fail_at(Node, CrashPoint)
+  | restart(Node)
+  | wake(Node)  // The controller reads its sensor, and repeats any unanswered question.
+  | deliver(Message)
+
+pub data Site {
+  saved: Saved = Saved {},
+  power: [Power; 3] = [:up, :up, :up],  // In the order of Node's cases.
+  equipment: Equipment = Equipment {},
+  trailer: Trailer? = none,
+  departures: Int = 0,
+}
+
+pub fn Site.power_of(self, node: Node) -> Power { @power[Int(node)] }
+
+pub fn Site.is_down(self, node: Node) -> Bool { @power_of(node) is :down }
+
+// Counts the trailers themselves, so it doesn't depend on how dispatch numbers the visits.
+pub fn Site.trailer_number(self) -> Int { @departures + 1 }
+
+// Drivers obey the signal and nothing else. In particular, they don't look for a hook or a
+// forklift.
+pub fn Site.allows(self, event: Event) -> Bool {
+  match event {
+    :dock => @trailer is none and @equipment.signal is :enter
+    :finish => @trailer?.crew == :loading
+    :leave => @trailer?.is_cleared == true
+    :crash(node) | :fail_at(node, _) | :wake(node) => not @is_down(node)
+    :restart(node) => @is_down(node)
+    :deliver(_) => true
+  }
+}
+
+// Returns the message that the event caused a controller to send.
+pub fn Site.apply(edit self, event: Event) -> Message? {
+  require @allows(event)
+
+  match event {
+    :dock => @trailer = Trailer {}
+    :finish => if edit @trailer is some(trailer) { trailer.crew = :finished }
+    :leave => {
+      @trailer = none
+      @departures += 1
+    }
+    :crash(node) => @crash(node)
+    :fail_at(node, point) => @power[Int(node)] = :failing(point)
+    :restart(node) => {
+      @power[Int(node)] = :up
+      @drive_equipment(node)
+    }
+    :wake(node) => {
+      var next = copy @saved
+      message = next.wake(node, @trailer)
+      return @carry_out(node, next, message)
+    }
+    :deliver(message) => if not @is_down(message.kind.to) {
+      var next = copy @saved
+      reply = next.receive(message)
+      return @carry_out(message.kind.to, next, reply)
+    }
+  }
+
+  none
+}
+
+// Each controller gets only its own state and its own sensor.
+fn Saved.wake(edit self, node: Node, trailer: Trailer?) -> Message? {
+  match node {
+    :door => @door.wake(is_crew_finished: trailer?.crew == :finished)
+    :restraint => @restraint.wake()
+    :dispatch => @dispatch.wake(is_trailer_present: trailer is not none)
+  }
+}
+
+fn Saved.receive(edit self, message: Message) -> Message? {
+  match message.kind.to {
+    :door => @door.receive(message)
+    :restraint => @restraint.receive(message)
+    :dispatch => {
+      @dispatch.receive(message)
+      none
+    }
+  }
+}
+
+// Saves, drives the equipment and sends, in that order, as far as the controller gets.
+fn Site.carry_out(edit self, node: Node, next: Saved, message: Message?) -> Message? {
+  if next == @saved { return message }
+
+  if @crashes_at(node, :before_save) { return none }
+  @saved = next
+  if @crashes_at(node, :before_output) { return none }
+  @drive_equipment(node)
+  if @crashes_at(node, :before_send) { return none }
+  message
+}
+
+fn Site.crashes_at(edit self, node: Node, point: CrashPoint) -> Bool {
+  if @power_of(node) != :failing(point) { return false }
+  @crash(node)
+  true
+}
+
+fn Site.crash(edit self, node: Node) {
+  @power[Int(node)] = :down
+  match node {
+    :door => @equipment.is_lamp_on = false
+    :restraint => {}  // The hook stays where it is.
+    :dispatch => @equipment.signal = :dark
+  }
+}
+
+// Sets a controller's equipment from what it has saved. The crew and the driver react at once.
+fn Site.drive_equipment(edit self, node: Node) {
+  match node {
+    :door => @equipment.is_lamp_on = @saved.door.permits_loading
+    :restraint => @equipment.is_hook_on = @saved.restraint.is_holding
+    :dispatch => @equipment.signal = @saved.dispatch.phase.signal
+  }
+
+  if edit @trailer is some(trailer) {
+    if @equipment.is_lamp_on and trailer.crew is :waiting { trailer.crew = :loading }
+    if @equipment.signal is :go { trailer.is_cleared = true }
+  }
+}

@@ -1,0 +1,75 @@
+// Applies an event, and then delivers each message that follows from it.
+fn Site.play(edit self, event: Event) {
+  var next = @apply(event)
+  while next is some(message) { next = @apply(:deliver(message)) }
+}
+
+fn loading_site() -> Site {
+  var site = Site {}
+  site.play(:dock)
+  site.play(:wake(:dispatch))
+  site
+}
+
+fn cleared_site() -> Site {
+  var site = loading_site()
+  site.play(:finish)
+  site.play(:wake(:door))
+  site
+}
+
+test "a trailer docks, loads and leaves" {
+  expect loading_site().equipment == Equipment { is_lamp_on: true, is_hook_on: true, signal: :stop }
+  expect not loading_site().allows(:leave)
+
+  var site = cleared_site()
+  expect site.equipment == Equipment { is_lamp_on: false, is_hook_on: false, signal: :go }
+  site.play(:leave)
+  expect site.departures == 1 and not site.allows(:dock)
+  site.play(:wake(:dispatch))
+  expect site.allows(:dock)
+}
+
+test "a crash darkens the lamp and the signal, but the hook and the forklift stay" {
+  var site = loading_site()
+  for node in Node.all { site.play(:crash(node)) }
+  expect site.equipment == Equipment { is_lamp_on: false, is_hook_on: true, signal: :dark }
+  expect site.trailer?.crew == :loading
+
+  for node in Node.all { site.play(:restart(node)) }
+  expect site == loading_site()
+}
+
+test "a controller that's down hears nothing" {
+  var site = loading_site()
+  site.play(:crash(:restraint))
+  site.play(:finish)
+  site.play(:wake(:door))
+  expect site.equipment.is_hook_on and site.saved.restraint.is_holding
+}
+
+test "a failing controller gets only as far as its crash point" {
+  point = each(CrashPoint.all)
+  var site = loading_site()
+  site.play(:fail_at(:restraint, point))
+  site.play(:wake(:restraint))
+  expect not site.is_down(:restraint)  // It has had nothing to save so far.
+
+  site.play(:finish)
+  site.play(:wake(:door))
+  expect site.is_down(:restraint)
+  expect site.saved.restraint.is_holding == (point == :before_save)
+  expect site.equipment.is_hook_on == (point != :before_send)
+  expect site.equipment.signal == :stop
+}
+
+test "a cleared trailer can leave while dispatch is down, but the next one can't dock" {
+  var site = cleared_site()
+  site.play(:crash(:dispatch))
+  site.play(:leave)
+  expect not site.allows(:dock)
+  site.play(:restart(:dispatch))
+  expect not site.allows(:dock)
+  site.play(:wake(:dispatch))
+  expect site.allows(:dock)
+}
