@@ -1,0 +1,143 @@
+// A site, together with every message that has been sent there. The only limit on the network is
+// that it can't invent a message: any one that was ever sent may arrive at any time, any number of
+// times, or never. So the claims here cover every mix of losses, delays, repeats and crashes.
+import ./protocol { Message }
+import ./site { Event, Site }
+
+pub type Bay { pub readonly site: Site = Site {}, sent: Set<Message> = Set() }
+  // Departure is never authorized while loading is permitted.
+  claim not (is_loading_permitted(@site) and is_departure_authorized(@site))
+  // The hook is on whenever loading is permitted.
+  claim if is_loading_permitted(@site) { @site.equipment.is_hook_on }
+  // A trailer with a forklift inside is hooked, and its driver hasn't been told to go.
+  claim if @site.trailer is some(trailer) and trailer.crew is :loading {
+    @site.equipment.is_hook_on and not trailer.is_cleared
+  }
+  // A trailer that may leave has been loaded, and is off the hook.
+  claim if @site.trailer is some(trailer) and trailer.is_cleared {
+    trailer.crew is :finished and not @site.equipment.is_hook_on
+  }
+  // The rest say why those hold after every event.
+  claim controllers_agree(@site) and equipment_agrees(@site) and trailer_agrees(@site)
+  claim every message in @sent { is_still_true(message, @site) }
+  claim if @site.saved.restraint.visit > 0 and not @site.saved.restraint.is_holding {
+    @sent.has(Message { kind: :closed, visit: @site.saved.restraint.visit })
+  }
+
+pub fn Bay.new() -> Bay { Bay {} }
+
+pub fn Bay.was_sent(self, message: Message) -> Bool { @sent.has(message) }
+
+pub fn Bay.allows(self, event: Event) -> Bool {
+  if event is :deliver(message) { @was_sent(message) } else { @site.allows(event) }
+}
+
+// Returns the message that the event caused a controller to send.
+pub fn Bay.apply(edit self, event: Event) -> Message? {
+  require @allows(event)
+
+  // The hook comes off only after the door has confirmed that this trailer's loading is over.
+  claim if old @site.equipment.is_hook_on and not @site.equipment.is_hook_on {
+    (old self).was_sent(Message { kind: :closed, visit: @site.trailer_number() })
+  }
+
+  // A message from the visit of a trailer that has left changes nothing, and any answer to it is
+  // just as old.
+  claim if event is :deliver(message) and message.visit <= old @site.departures {
+    @site == old @site and (result is none or result?.visit == message.visit)
+  }
+
+  outgoing = @site.apply(event)
+  if outgoing is some(message) { @sent.add(message) }
+  outgoing
+}
+
+// A controller's saved decision counts as well as its equipment, since a restart would act on it.
+spec fn is_loading_permitted(site: Site) -> Bool {
+  site.saved.door.permits_loading or site.equipment.is_lamp_on
+}
+
+spec fn is_departure_authorized(site: Site) -> Bool {
+  site.saved.dispatch.phase is :cleared
+    or site.equipment.signal is :go
+    or site.trailer?.is_cleared == true
+}
+
+// A visit opens at dispatch, the restraint and the door in turn, and closes in the opposite order.
+spec fn controllers_agree(site: Site) -> Bool {
+  door = site.saved.door
+  restraint = site.saved.restraint
+  dispatch = site.saved.dispatch
+  is_door_done = door.visit == restraint.visit and not door.permits_loading
+  is_restraint_done = restraint.visit == dispatch.visit and not restraint.is_holding
+
+  door_follows = door.visit == restraint.visit
+    or (door.visit == restraint.visit - 1 and not door.permits_loading)
+  restraint_follows = restraint.visit == dispatch.visit
+    or (restraint.visit == dispatch.visit - 1 and not restraint.is_holding)
+
+  door_follows
+    and restraint_follows
+    and (restraint.is_holding or is_door_done)
+    and (dispatch.phase is :occupied or is_restraint_done)
+}
+
+// Equipment shows what its controller saved, unless that's down. A crash can leave the hook behind,
+// but then no other controller has heard of the change.
+spec fn equipment_agrees(site: Site) -> Bool {
+  saved = site.saved
+  equipment = site.equipment
+  is_restraint_engaged =
+    saved.dispatch.phase is :occupied and saved.restraint.visit == saved.dispatch.visit
+
+  equipment.is_lamp_on == (saved.door.permits_loading and not site.is_down(:door))
+    and equipment.signal
+      == (if site.is_down(:dispatch) { :dark } else { saved.dispatch.phase.signal })
+    and (site.is_down(:restraint) or equipment.is_hook_on == saved.restraint.is_holding)
+    and (equipment.is_hook_on or not saved.door.permits_loading)
+    and (is_restraint_engaged or not equipment.is_hook_on)
+}
+
+// The visit that dispatch has open belongs to the trailer that's really in the bay.
+spec fn trailer_agrees(site: Site) -> Bool {
+  door = site.saved.door
+  dispatch = site.saved.dispatch
+  trailer =
+    site.trailer else return dispatch.phase is not :occupied and dispatch.visit == site.departures
+  if dispatch.phase is :vacant {
+    return dispatch.visit == site.departures and trailer.crew is :waiting and not trailer.is_cleared
+  }
+
+  crew_agrees = if door.visit < dispatch.visit {
+    trailer.crew is :waiting
+  } else if door.permits_loading {
+    trailer.crew is not :waiting or site.is_down(:door)
+  } else {
+    trailer.crew is :finished
+  }
+
+  site.departures >= 0
+    and dispatch.visit == site.departures + 1
+    and crew_agrees
+    and (if trailer.is_cleared {
+      dispatch.phase is :cleared
+    } else {
+      site.equipment.signal is not :go
+    })
+}
+
+// Once a message has been sent, what it says stays true for good, or its visit is over.
+spec fn is_still_true(message: Message, site: Site) -> Bool {
+  door = site.saved.door
+  restraint = site.saved.restraint
+  is_hook_on = site.equipment.is_hook_on
+  visit = message.visit
+
+  match message.kind {
+    :docked => visit <= site.saved.dispatch.visit
+    :hooked => visit <= door.visit or (visit == restraint.visit and is_hook_on)
+    :closed => visit < door.visit or (visit == door.visit and not door.permits_loading)
+    :released => visit < restraint.visit
+      or (visit == restraint.visit and not restraint.is_holding and not is_hook_on)
+  }
+}
