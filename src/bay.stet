@@ -1,6 +1,8 @@
 // A site, together with every message that has been sent there. The only limit on the network is
 // that it can't invent a message: any one that was ever sent may arrive at any time, any number of
 // times, or never. So the claims here cover every mix of losses, delays, repeats and crashes.
+must only panic explicitly
+
 import ./protocol { Message }
 import ./site { Event, Site }
 
@@ -47,6 +49,9 @@ pub fn Bay.apply(edit self, event: Event) -> Message? {
     @site == old @site and (result is none or result?.visit == message.visit)
   }
 
+  // No crash or stray message takes back a decision that has been saved.
+  claim progress(@site) >= progress(old @site)
+
   outgoing = @site.apply(event)
   if outgoing is some(message) { @sent.add(message) }
   outgoing
@@ -61,6 +66,20 @@ spec fn is_departure_authorized(site: Site) -> Bool {
   site.saved.dispatch.phase is :cleared
     or site.equipment.signal is :go
     or site.trailer?.is_cleared == true
+}
+
+// How many decisions have been saved. A whole visit takes seven.
+spec fn progress(site: Site) -> Int {
+  saved = site.saved
+  by_door = 2 * saved.door.visit - if saved.door.permits_loading { 1 } else { 0 }
+  by_restraint = 2 * saved.restraint.visit - if saved.restraint.is_holding { 1 } else { 0 }
+  left_to_dispatch = match saved.dispatch.phase {
+    :occupied => 2
+    :cleared => 1
+    :vacant => 0
+  }
+
+  by_door + by_restraint + 3 * saved.dispatch.visit - left_to_dispatch
 }
 
 // A visit opens at dispatch, the restraint and the door in turn, and closes in the opposite order.
@@ -116,8 +135,7 @@ spec fn trailer_agrees(site: Site) -> Bool {
     trailer.crew is :finished
   }
 
-  site.departures >= 0
-    and dispatch.visit == site.departures + 1
+  dispatch.visit == site.departures + 1
     and crew_agrees
     and (if trailer.is_cleared {
       dispatch.phase is :cleared

@@ -1,5 +1,7 @@
 // Yard dispatch's rules. It lets one trailer in at a time, numbers its visit, and authorizes its
 // departure when the restraint says that this visit's hook is off.
+must only panic explicitly
+
 import ./protocol { Message, Visit }
 
 // What dispatch shows to drivers. It's dark only while dispatch is down.

@@ -1,4 +1,6 @@
 // The door's rules. It permits loading once for each visit, after it hears that the hook is on.
+must only panic explicitly
+
 import ./protocol { Message, Visit }
 
 // All that the door knows. It's saved before the lamp changes or a message is sent.

@@ -10,7 +10,7 @@
 pub type Node = door | restraint | dispatch
 
 // Dispatch numbers the visits from 1, and never uses a number twice. 0 means "no visit yet".
-pub type Visit = Int where it >= 0
+pub type Visit = Size
 
 pub table Kind | from: Node | to: Node {
   docked       | :dispatch  | :restraint  // A trailer is in the bay.

@@ -1,5 +1,7 @@
 // The restraint's rules. It hooks each trailer once, and lets go only when the door says that this
 // visit's loading is over. There's deliberately no timeout: a silent door may still be loading.
+must only panic explicitly
+
 import ./protocol { Message, Visit }
 
 // All that the restraint knows. It's saved before the hook moves or a message is sent.

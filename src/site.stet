@@ -1,5 +1,7 @@
 // Everything at one loading bay apart from the network: the controllers, their equipment and the
 // trailer. It changes one event at a time, and has no clock.
+must only panic explicitly
+
 import ./dispatch { Dispatch, Signal }
 import ./door { Door }
 import ./protocol { Message, Node }
@@ -43,7 +45,7 @@ pub data Site {
   power: [Power; 3] = [:up, :up, :up],  // In the order of Node's cases.
   equipment: Equipment = Equipment {},
   trailer: Trailer? = none,
-  departures: Int = 0,
+  departures: Size = 0,
 }
 
 pub fn Site.power_of(self, node: Node) -> Power { @power[Int(node)] }
