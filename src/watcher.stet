@@ -1,0 +1,49 @@
+// The simulator's safety check, which looks at every step. It's written from the rules in NOTES.md
+// and shares no code with the proof, so it still catches a change to the controllers that nobody
+// has tried to prove.
+import ./protocol { Message }
+import ./site { Event, Site }
+
+pub data Step { before: Site, event: Event, after: Site, sent: Message? = none }
+
+pub table Violation     | meaning: Str {
+  cleared_while_loading | "departure is authorized while loading is permitted"
+  loading_unhooked      | "loading is permitted or under way without the hook"
+  released_unconfirmed  | "the hook came off before the door confirmed that loading is over"
+  cleared_too_soon      | "the trailer is cleared to leave before it's loaded and off the hook"
+  old_message_acted_on  | "a message from an earlier visit changed something"
+}
+
+// Remembers the last visit that the door was heard to close.
+pub type Watcher { closed_visit: Int = 0 }
+
+pub fn Watcher.new() -> Watcher { Watcher {} }
+
+// Returns the first rule that the step breaks.
+pub fn Watcher.inspect(edit self, step: Step) -> Violation? {
+  if step.sent is some(message) and message.kind is :closed { @closed_visit = message.visit }
+  if violation_at(step.after) is some(violation) { return violation }
+
+  has_released = step.before.equipment.is_hook_on and not step.after.equipment.is_hook_on
+  if has_released and @closed_visit != step.before.trailer_number() { return :released_unconfirmed }
+  if step.delivers_old_message() and step.after != step.before { return :old_message_acted_on }
+  none
+}
+
+// A message is old once its trailer has left.
+pub fn Step.delivers_old_message(self) -> Bool {
+  @event is :deliver(message) and message.visit <= @before.departures
+}
+
+fn violation_at(site: Site) -> Violation? {
+  equipment = site.equipment
+  crew = site.trailer?.crew
+  is_driver_cleared = site.trailer?.is_cleared == true
+  may_load = equipment.is_lamp_on or site.saved.door.permits_loading
+  may_leave = equipment.signal is :go or site.saved.dispatch.phase is :cleared or is_driver_cleared
+
+  if may_load and may_leave { return :cleared_while_loading }
+  if (may_load or crew == :loading) and not equipment.is_hook_on { return :loading_unhooked }
+  if is_driver_cleared and (crew != :finished or equipment.is_hook_on) { return :cleared_too_soon }
+  none
+}

@@ -1,0 +1,102 @@
+import ./bay { Bay }
+import ./dispatch { Dispatch }
+import ./door { Door }
+import ./protocol { Kind, Node }
+import ./site { CrashPoint, Equipment, Saved, Trailer }
+
+// The real controllers never break a rule, so these tests show the watcher steps made by hand.
+const hooked_site = Site { equipment: Equipment { is_hook_on: true, signal: :stop } }
+
+fn verdict_on(site: Site) -> Violation? {
+  var watcher = Watcher.new()
+  watcher.inspect(Step { before: site, event: :wake(:door), after: site })
+}
+
+test "it catches any kind of clearance together with any kind of permission" {
+  var site = copy hooked_site
+  if each(true, false) {
+    site.equipment.is_lamp_on = true
+  } else {
+    site.saved.door.permits_loading = true
+  }
+
+  expect verdict_on(site) is none
+
+  match each(0..3) {
+    0 => site.equipment.signal = :go
+    1 => site.saved.dispatch.phase = :cleared
+    else => site.trailer = Trailer { is_cleared: true }
+  }
+
+  expect verdict_on(site) == :cleared_while_loading
+}
+
+test "it catches loading without the hook, even when the lamp is dark" {
+  expect verdict_on(Site { equipment: Equipment { is_lamp_on: true } }) == :loading_unhooked
+  expect verdict_on(Site { trailer: Trailer { crew: :loading } }) == :loading_unhooked
+}
+
+test "it catches a driver who is cleared too soon" {
+  finished = Trailer { crew: :finished, is_cleared: true }
+  expect verdict_on(Site { trailer: finished }) is none
+  expect verdict_on(Site { ..hooked_site, trailer: finished }) == :cleared_too_soon
+  expect verdict_on(Site { trailer: Trailer { is_cleared: true } }) == :cleared_too_soon
+}
+
+test "it catches a release that the door confirmed only for another trailer" {
+  visit = each(1, 2)
+  before = Site { ..hooked_site, departures: 1 }
+  var watcher = Watcher.new()
+  sent = Message { kind: :closed, visit }
+  expect watcher.inspect(Step { before, event: :wake(:door), after: before, sent }) is none
+
+  verdict =
+    watcher.inspect(Step { before, event: :wake(:restraint), after: Site { departures: 1 } })
+  expect verdict == if visit == 2 { none } else { :released_unconfirmed }
+}
+
+test "it catches an old message that has any effect" {
+  visit = each(1, 2)
+  before = Site { departures: 1 }
+  after = Site { ..before, saved: Saved { door: Door { visit } } }
+  var watcher = Watcher.new()
+  verdict =
+    watcher.inspect(Step { before, event: :deliver(Message { kind: :hooked, visit }), after })
+  expect verdict == if visit == 2 { none } else { :old_message_acted_on }
+}
+
+fn every_event(messages: [Message]) -> List<Event> {
+  var events: List<Event> = [:dock, :finish, :leave]
+  for message in messages { events.push(:deliver(message)) }
+  for node in Node.all {
+    events.append([:crash(node), :restart(node), :wake(node)])
+    for point in CrashPoint.all { events.push(:fail_at(node, point)) }
+  }
+
+  events
+}
+
+test "the real controllers break no rule in any state that two trailers can reach" {
+  messages = Kind.all.flat_map(kind => [Message { kind, visit: 1 }, Message { kind, visit: 2 }])
+  events = every_event(messages)
+  var pending: List<(Bay, Watcher)> = [(Bay.new(), Watcher.new())]
+  var seen = Set<(Site, List<Bool>, Watcher)>(), most_departures = 0
+  while pending.pop() is some((bay, watcher)) {
+    most_departures = max(most_departures, bay.site.departures)
+    for event in events {
+      if not bay.allows(event) or (event is :dock and bay.site.departures == 2) { continue }
+      var next_bay = bay, next_watcher = watcher
+      sent = next_bay.apply(event)
+      expect next_watcher.inspect(Step { before: bay.site, event, after: next_bay.site, sent })
+        is none
+
+      state = (next_bay.site, messages.map(message => next_bay.was_sent(message)), next_watcher)
+      if not seen.has(state) {
+        seen.add(state)
+        pending.push((next_bay, next_watcher))
+      }
+    }
+  }
+
+  expect most_departures == 2
+}
