@@ -1,0 +1,132 @@
+// Runs a bay in simulated time, over the simulated network, and has the watcher check every step.
+import ./bay { Bay }
+import ./commands { Command, Condition }
+import ./network { Network }
+import ./protocol { Message, Node }
+import ./site { Event, Site }
+import ./watcher { Step, Violation, Watcher }
+
+// How long a controller sleeps, unless its sensor changes first.
+pub const wake_interval = 1s
+
+// Hears of everything that happens, in order.
+pub port Trace {
+  command(at: Duration, command: Command)
+
+  // `arrivals` says when each copy of the message that the step sent is due.
+  step(at: Duration, step: Step, arrivals: [Duration])
+}
+
+// Why a run ended early.
+pub type Stop =
+  | unsafe(Violation)
+  | impossible(Event)  // The scenario asked for something that can't happen at that point.
+  | unmet(Condition)
+
+pub type Simulator {
+  pub readonly now: Duration = 0s,
+  bay: Bay = Bay.new(),
+  network: Network,
+  watcher: Watcher = Watcher.new(),
+  alarms: [Duration; 3] = [wake_interval; 3],  // When each controller next wakes, if it's up.
+  queued_trailers: Size = 0,
+}
+
+pub fn Simulator.new(seed: u64) -> Simulator { Simulator { network: Network.new(seed) } }
+
+pub fn Simulator.site(self) -> Site { @bay.site }
+
+pub fn Simulator.run(edit self, command: Command) {
+  Trace.command(@now, command)
+  match command {
+    :arrive => {
+      @queued_trailers += 1
+      @admit_trailer()
+    }
+    :finish => @cause(:finish)
+    :leave => @cause(:leave)
+    :crash(node, none) => @cause(:crash(node))
+    :crash(node, some(point)) => @cause(:fail_at(node, point))
+    :restart(node) => @cause(:restart(node))
+    :replay(message) => @cause(:deliver(message))
+    :inject(fault) => @network.inject(fault)
+    :recover => @recover()
+    :wait(span) => {
+      limit = @now + span
+      while @advance(limit) {}
+    }
+    :check(condition, within) => {
+      limit = @now + within
+      while not condition.holds_at(@bay.site) {
+        if not @advance(limit) { fail Stop.unmet(condition) }
+      }
+    }
+  }
+}
+
+fn Simulator.recover(edit self) {
+  @network.recover()
+  for node in Node.all {
+    if @bay.site.power_of(node) is :failing(_) { @cause(:crash(node)) }
+  }
+
+  for node in Node.all {
+    if @bay.site.is_down(node) { @cause(:restart(node)) }
+  }
+}
+
+// Moves on to the next arrival or alarm. If there's none by `limit`, moves to that and returns
+// false.
+fn Simulator.advance(edit self, limit: Duration) -> Bool {
+  sleeper = Node.all.filter(node => not @bay.site.is_down(node)).min_by(node => @alarms[Int(node)])
+  alarm = sleeper.map(node => @alarms[Int(node)]) else limit
+
+  if @network.next_arrival(min(alarm, limit)) is some((due, message)) {
+    @now = due
+    @cause(:deliver(message))
+  } else if sleeper is some(node) and alarm <= limit {
+    @now = alarm
+    @cause(:wake(node))
+  } else {
+    @now = limit
+    return false
+  }
+
+  true
+}
+
+// Makes an event happen, and then whatever follows from it at the same moment.
+fn Simulator.cause(edit self, event: Event) {
+  if not @bay.allows(event) { fail Stop.impossible(event) }
+  @step(event)
+  if woken_by(event) is some(node) and not @bay.site.is_down(node) { @step(:wake(node)) }
+  @admit_trailer()
+}
+
+fn woken_by(event: Event) -> Node? {
+  match event {
+    :dock | :leave => :dispatch
+    :finish => :door
+    :restart(node) => node
+    :crash(_) | :fail_at(_, _) | :wake(_) | :deliver(_) => none
+  }
+}
+
+fn Simulator.admit_trailer(edit self) {
+  if @queued_trailers > 0 and @bay.allows(:dock) {
+    @queued_trailers -= 1
+    @cause(:dock)
+  }
+}
+
+// This is the only place where the bay changes, so no step escapes the trace or the watcher.
+fn Simulator.step(edit self, event: Event) {
+  before = @bay.site
+  sent = @bay.apply(event)
+  step = Step { before, event, after: @bay.site, sent }
+  if event is :wake(node) { @alarms[Int(node)] = @now + wake_interval }
+  arrivals: List<Duration> = if sent is some(message) { @network.send(message, @now) } else { [] }
+
+  Trace.step(@now, step, arrivals)
+  if @watcher.inspect(step) is some(violation) { fail Stop.unsafe(violation) }
+}

@@ -1,0 +1,59 @@
+type Unread {}
+
+Unread is Trace {
+  fn command(self, _at: Duration, _command: Command) {}
+  fn step(self, _at: Duration, _step: Step, _arrivals: [Duration]) {}
+}
+
+with Trace = Unread {}
+
+fn after(commands: [Command]) -> Simulator {
+  var simulator = Simulator.new(1)
+  for command in commands { simulator.run(command) }
+  simulator
+}
+
+const start_loading: List<Command> = [:arrive, :check(:lamp(true), 1s)]
+
+test "each half of the handshake takes two messages" {
+  expect after(start_loading).now == 200ms
+  expect after(start_loading + [:finish, :check(:signal(:go), 1s)]).now == 400ms
+}
+
+test "a lost answer is asked for again at the next alarm" {
+  commands = start_loading + [:inject(:lose_next(:closed)), :finish, :check(:signal(:go), 1m)]
+  expect after(commands).now == 1.3s
+}
+
+test "a queued trailer docks as soon as the bay is free" {
+  site = after(start_loading + [:arrive, :finish, :wait(1s), :leave]).site()
+  expect site.departures == 1 and site.trailer is not none and site.saved.dispatch.visit == 2
+}
+
+test "the hook stays on for as long as the door is down, and comes off when it's back" {
+  var simulator = after(start_loading + [:crash(:door, none), :finish, :wait(1h)])
+  expect simulator.site().equipment.is_hook_on
+  simulator.run(:restart(:door))
+  simulator.run(:check(:signal(:go), 200ms))
+}
+
+test "time passes while every controller is down" {
+  var simulator = after(Node.all.map(node => Command.crash(node, none)) + [:arrive, :wait(1m)])
+  expect simulator.now == 1m and simulator.site().trailer is none
+  simulator.run(:recover)
+  simulator.run(:check(:lamp(true), 200ms))
+}
+
+test "a scenario stops at what can't happen, or doesn't" {
+  unsent = Message { kind: :closed, visit: 1 }
+  expect after(start_loading + [:leave]) fails Stop.impossible(:leave)
+  expect after(start_loading + [:replay(unsent)]) fails Stop.impossible(:deliver(_))
+  expect after([:arrive, :check(:lamp(true), 199ms)]) fails Stop.unmet(:lamp(true))
+}
+
+test "a step that the watcher objects to stops the run" {
+  var simulator = after(start_loading + [:finish])
+  simulator.watcher = Watcher.new()  // It forgets that the door has confirmed.
+  expect simulator.run(:wait(1s)) fails Stop.unsafe(:released_unconfirmed)
+  expect simulator.now == 300ms
+}
