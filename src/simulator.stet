@@ -1,6 +1,7 @@
 // Runs a bay in simulated time, over the simulated network, and has the watcher check every step.
 import ./bay { Bay }
 import ./commands { Command, Condition }
+import ./needs { Need }
 import ./network { Network }
 import ./protocol { Message, Node }
 import ./site { Event, Site }
@@ -20,8 +21,11 @@ pub port Trace {
 // Why a run ended early.
 pub type Stop =
   | unsafe(Violation)
+  | stuck(Need)        // The faults ended, and the controllers still missed their deadline.
   | impossible(Event)  // The scenario asked for something that can't happen at that point.
   | unmet(Condition)
+
+data Deadline { need: Need, due: Duration }
 
 pub type Simulator {
   pub readonly now: Duration = 0s,
@@ -30,6 +34,7 @@ pub type Simulator {
   watcher: Watcher = Watcher.new(),
   alarms: [Duration; 3] = [wake_interval; 3],  // When each controller next wakes, if it's up.
   queued_trailers: Size = 0,
+  deadline: Deadline? = none,
 }
 
 pub fn Simulator.new(seed: u64) -> Simulator { Simulator { network: Network.new(seed) } }
@@ -42,6 +47,7 @@ pub fn Simulator.run(edit self, command: Command) {
     :arrive => {
       @queued_trailers += 1
       @admit_trailer()
+      @update_deadline()
     }
     :finish => @cause(:finish)
     :leave => @cause(:leave)
@@ -49,7 +55,10 @@ pub fn Simulator.run(edit self, command: Command) {
     :crash(node, some(point)) => @cause(:fail_at(node, point))
     :restart(node) => @cause(:restart(node))
     :replay(message) => @cause(:deliver(message))
-    :inject(fault) => @network.inject(fault)
+    :inject(fault) => {
+      @network.inject(fault)
+      @restart_deadline()
+    }
     :recover => @recover()
     :wait(span) => {
       limit = @now + span
@@ -73,6 +82,8 @@ fn Simulator.recover(edit self) {
   for node in Node.all {
     if @bay.site.is_down(node) { @cause(:restart(node)) }
   }
+
+  @restart_deadline()
 }
 
 // Moves on to the next arrival or alarm. If there's none by `limit`, moves to that and returns
@@ -82,17 +93,43 @@ fn Simulator.advance(edit self, limit: Duration) -> Bool {
   alarm = sleeper.map(node => @alarms[Int(node)]) else limit
 
   if @network.next_arrival(min(alarm, limit)) is some((due, message)) {
-    @now = due
+    @pass_time(due)
     @cause(:deliver(message))
   } else if sleeper is some(node) and alarm <= limit {
-    @now = alarm
+    @pass_time(alarm)
     @cause(:wake(node))
   } else {
-    @now = limit
+    @pass_time(limit)
     return false
   }
 
   true
+}
+
+fn Simulator.pass_time(edit self, until: Duration) {
+  if @deadline is some(deadline) and deadline.due < until {
+    @now = deadline.due
+    fail Stop.stuck(deadline.need)
+  }
+
+  @now = until
+}
+
+// Returns the deadline that would start now, or none while a fault excuses the controllers. At
+// worst, they sleep until an alarm, and then pass three messages: hooked, closed and released.
+fn Simulator.fresh_deadline(self) -> Deadline? {
+  if @bay.site.power.any(power => power is not :up) { return none }
+  longest_delay = try @network.delivers_within()
+  need = try needs.need_at(@bay.site, has_queue: @queued_trailers > 0)
+  Deadline { need, due: @now + wake_interval + longest_delay * 3 }
+}
+
+fn Simulator.restart_deadline(edit self) { @deadline = @fresh_deadline() }
+
+// A deadline keeps running for as long as the same need is unmet.
+fn Simulator.update_deadline(edit self) {
+  fresh = @fresh_deadline()
+  if fresh?.need != @deadline?.need { @deadline = fresh }
 }
 
 // Makes an event happen, and then whatever follows from it at the same moment.
@@ -129,4 +166,5 @@ fn Simulator.step(edit self, event: Event) {
 
   Trace.step(@now, step, arrivals)
   if @watcher.inspect(step) is some(violation) { fail Stop.unsafe(violation) }
+  @update_deadline()
 }

@@ -57,3 +57,30 @@ test "a step that the watcher objects to stops the run" {
   expect simulator.run(:wait(1s)) fails Stop.unsafe(:released_unconfirmed)
   expect simulator.now == 300ms
 }
+
+test "controllers that never ask again are caught, but only once the network has recovered" {
+  var simulator = after(start_loading + [:inject(:loss(100)), :finish])
+  simulator.alarms = [1h; 3]
+  simulator.run(:wait(10s))
+  simulator.run(:recover)
+  expect simulator.run(:wait(10s)) fails Stop.stuck(:leave)
+  expect simulator.now == 10.2s + 1.3s
+}
+
+test "steps that achieve nothing don't put off the deadline" {
+  var simulator = after([:inject(:lose_next(:docked)), :arrive])
+  simulator.alarms[Int(Node.dispatch)] = 1h
+  expect simulator.run(:wait(10s)) fails Stop.stuck(:load)
+  expect simulator.now == 1.3s
+}
+
+test "the deadline is just long enough for the worst case" {
+  // The restraint's question is lost, and the network recovers at that very moment.
+  faults: List<Command> = [:inject(:loss(100)), :finish, :wait(800ms), :recover]
+  expect after(start_loading + faults + [:check(:signal(:go), 1m)]).now == 1s + 1.3s
+}
+
+test "a slow network gets a longer deadline" {
+  slow = network.Delay { shortest: 1m, longest: 1m }
+  expect after([:inject(:delay(slow)), :arrive, :check(:lamp(true), 1h)]).now == 2m
+}

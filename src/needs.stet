@@ -1,0 +1,28 @@
+// What a trailer is waiting for the controllers to do. Once the faults are over, the simulator
+// holds them to a deadline for it.
+import ./site { Site, Trailer }
+
+pub table Need | meaning: Str {
+  dock         | "a queued trailer wasn't let into the empty bay"
+  load         | "a docked trailer wasn't permitted to load"
+  leave        | "a finished trailer wasn't cleared to leave"
+}
+
+// Returns none while it's up to the crew or a driver to act.
+pub fn need_at(site: Site, has_queue: Bool) -> Need? {
+  trailer = site.trailer else return if has_queue { :dock } else { none }
+  match trailer.crew {
+    :waiting => :load
+    :loading => none
+    :finished => if trailer.is_cleared { none } else { :leave }
+  }
+}
+
+test need_at {
+  Site {}, false                                      => none
+  Site {}, true                                       => :dock
+  Site { trailer: Trailer { crew: :waiting } }, true  => :load
+  Site { trailer: Trailer { crew: :loading } }, true  => none
+  Site { trailer: Trailer { crew: :finished } }, true => :leave
+  Site { trailer: Trailer { crew: :finished, is_cleared: true } }, true => none
+}
