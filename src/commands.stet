@@ -32,3 +32,43 @@ pub fn Condition.holds_at(self, site: Site) -> Bool {
     :power(node, is_up) => site.is_down(node) != is_up
   }
 }
+
+// A command prints as the line of a scenario that means it.
+Command is Shown {
+  fn text(self) -> Text {
+    match self {
+      :arrive => "arrive"
+      :finish => "finish"
+      :leave => "leave"
+      :crash(node, none) => "crash {node}"
+      :crash(node, some(point)) => "crash {node} {point.name.replace("_", " ")}"
+      :restart(node) => "restart {node}"
+      :replay(message) => "replay {message}"
+      :inject(:loss(percent)) => "loss {percent}%"
+      :inject(:repeats(percent)) => "repeats {percent}%"
+      :inject(:delay(delay)) => "delay {delay.shortest} to {delay.longest}"
+      :inject(:lose_next(kind)) => "lose next {kind}"
+      :inject(:disconnect(node)) => "disconnect {node}"
+      :inject(:reconnect(node)) => "reconnect {node}"
+      :recover => "recover"
+      :wait(span) => "wait {span}"
+      :check(condition, within) if within == 0s => "expect {condition}"
+      :check(condition, within) => "expect {condition} within {within}"
+    }
+  }
+}
+
+Condition is Shown {
+  fn text(self) -> Text {
+    match self {
+      :lamp(is_on) => "lamp {on_or_off(is_on)}"
+      :hook(is_on) => "hook {on_or_off(is_on)}"
+      :signal(signal) => "signal {signal}"
+      :power(node, is_up) => "{node} {if is_up { "up" } else { "down" }}"
+    }
+  }
+}
+
+pub fn on_or_off(is_on: Bool) -> Str {
+  if is_on { "on" } else { "off" }
+}

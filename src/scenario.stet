@@ -1,0 +1,111 @@
+// Reads a scenario: one command on each line, with comments after #.
+import time
+import ./commands { Command, Condition, Span }
+import ./dispatch { Signal }
+import ./network { Delay, Percent }
+import ./protocol { Kind, Message, Node, Visit }
+import ./site { CrashPoint }
+
+// A Duration stops counting at about 36,000 years, and this keeps the clock well clear of that.
+const clock_range = 24h * 365 * 1000
+
+pub data Line { number: Int, command: Command }
+
+pub table Problem | message: Str {
+  command         | "this isn't a command, or it has the wrong words after it"
+  node            | "expected door, restraint or dispatch"
+  crash_point     | "expected before save, before output or before send"
+  kind            | "expected docked, hooked, closed or released"
+  message_form    | "expected a message and its visit, such as closed(1)"
+  percent         | "expected a percentage from 0% to 100%"
+  duration        | "expected a time in whole milliseconds, such as 250ms, 1.5s or 2h"
+  delay_order     | "the shorter delay has to come first"
+  condition       | "expected lamp or hook (on, off), signal (enter, stop, go, dark) or a controller (up, down)"
+  too_long        | "the simulated clock only runs for 1,000 years"
+}
+
+pub data BadLine { number: Int, problem: Problem }
+
+pub fn parse(text: Str) -> List<Line> {
+  var lines = List<Line>(), longest_run = 0s
+  for index, line in text.lines() {
+    number = index + 1
+    (code, _) = line.cut('#')
+    if code.is_blank() { continue }
+    command = parse_command(code.words().list()) catch problem { fail BadLine { number, problem } }
+
+    if command is :wait(span) | :check(_, span) { longest_run += span }
+    if longest_run > clock_range { fail BadLine { number, problem: :too_long } }
+    lines.push(Line { number, command })
+  }
+
+  lines
+}
+
+fn parse_command(words: [Str]) -> Command {
+  match words {
+    ["arrive"] => :arrive
+    ["finish"] => :finish
+    ["leave"] => :leave
+    ["crash", node] => :crash(parse_node(node), none)
+    ["crash", node, "before", point] => :crash(parse_node(node), parse_crash_point(point))
+    ["restart", node] => :restart(parse_node(node))
+    ["replay", message] => :replay(parse_message(message))
+    ["loss", percent] => :inject(:loss(parse_percent(percent)))
+    ["repeats", percent] => :inject(:repeats(parse_percent(percent)))
+    ["delay", span] => :inject(:delay(parse_delay(span, span)))
+    ["delay", shortest, "to", longest] => :inject(:delay(parse_delay(shortest, longest)))
+    ["lose", "next", kind] => :inject(:lose_next(parse_kind(kind)))
+    ["disconnect", node] => :inject(:disconnect(parse_node(node)))
+    ["reconnect", node] => :inject(:reconnect(parse_node(node)))
+    ["recover"] => :recover
+    ["wait", span] => :wait(parse_span(span))
+    ["expect", what, state] => :check(parse_condition(what, state), 0s)
+    ["expect", what, state, "within", span] =>
+      :check(parse_condition(what, state), parse_span(span))
+    else => fail Problem.command
+  }
+}
+
+fn parse_node(word: Str) -> Node { Node.from_name(word) else fail Problem.node }
+
+fn parse_kind(word: Str) -> Kind { Kind.from_name(word) else fail Problem.kind }
+
+fn parse_crash_point(word: Str) -> CrashPoint {
+  CrashPoint.from_name("before_{word}") else fail Problem.crash_point
+}
+
+fn parse_message(word: Str) -> Message {
+  (kind, rest) = word.cut('(')
+  number = rest?.strip_suffix(")")?.to_int() else fail Problem.message_form
+  Message { kind: parse_kind(kind), visit: Visit.of(number) else fail Problem.message_form }
+}
+
+fn parse_percent(word: Str) -> Percent {
+  number = word.strip_suffix("%")?.to_int() else fail Problem.percent
+  Percent.of(number) else fail Problem.percent
+}
+
+fn parse_span(word: Str) -> Span {
+  span = time.parse_duration(word) else fail Problem.duration
+  if span < 0s or span.micros() % 1000 != 0 { fail Problem.duration }
+  if span > clock_range { fail Problem.too_long }
+  span
+}
+
+fn parse_delay(first: Str, second: Str) -> Delay {
+  shortest = parse_span(first)
+  longest = parse_span(second)
+  if shortest > longest { fail Problem.delay_order }
+  Delay { shortest, longest }
+}
+
+fn parse_condition(what: Str, state: Str) -> Condition {
+  match (what, state) {
+    ("lamp", "on" | "off") => :lamp(state == "on")
+    ("hook", "on" | "off") => :hook(state == "on")
+    ("signal", _) => :signal(Signal.from_name(state) else fail Problem.condition)
+    (_, "up" | "down") => :power(parse_node(what), state == "up")
+    else => fail Problem.condition
+  }
+}
