@@ -1,5 +1,4 @@
 import ./bay { Bay }
-import ./dispatch { Dispatch }
 import ./door { Door }
 import ./protocol { Kind, Node }
 import ./site { CrashPoint, Equipment, Saved, Trailer }

@@ -1,0 +1,96 @@
+// Puts the simulator's steps into words, as the lines of a trace.
+import ./commands { Command, on_or_off }
+import ./protocol { Message, Node }
+import ./simulator { Stop }
+import ./site { Event, Saved }
+import ./watcher { Step }
+
+pub const heading = "     time  lamp  hook  signal"
+
+pub fn command_line(at: Duration, command: Command) -> Text {
+  "{seconds(at).pad_start(9)}  > {command}"
+}
+
+// Shows the equipment as the step left it. Returns none for a step with nothing to tell.
+pub fn step_line(at: Duration, step: Step, arrivals: [Duration]) -> Text? {
+  var story = try what_happened(step)
+  if step.sent is some(message) { story.add(", sends {message} [{fate(arrivals)}]") }
+
+  equipment = step.after.equipment
+  lamp = on_or_off(equipment.is_lamp_on).pad_end(4)
+  hook = on_or_off(equipment.is_hook_on).pad_end(4)
+  "{seconds(at).pad_start(9)}  {lamp}  {hook}  {equipment.signal.name.pad_end(6)}  {story}"
+}
+
+pub fn explain(stop: Stop) -> Text {
+  match stop {
+    :unsafe(violation) => "UNSAFE: {violation.meaning}"
+    :stuck(need) => "STUCK: {need.meaning} in time, though the faults had ended"
+    :impossible(event) => why_impossible(event)
+    :unmet(condition) => "expected {condition}"
+  }
+}
+
+pub fn seconds(at: Duration) -> Text { "{at.ms() / 1000}.{(at.ms() % 1000).zero_pad(3)}" }
+
+fn what_happened(step: Step) -> Text? {
+  trailer = "trailer {step.before.trailer_number()}"
+  match step.event {
+    :dock => "{trailer} docks"
+    :finish => "the crew finishes {trailer}"
+    :leave => "{trailer} leaves"
+    :crash(node) => "{node} crashes"
+    :fail_at(_, _) => none
+    :restart(node) => "{node} restarts with {state_of(node, step.after.saved)}"
+    :wake(_) if step.after == step.before and step.sent is none => none
+    :wake(node) => "{node} wakes{reaction(node, step)}"
+    :deliver(message) => delivery(message, step)
+  }
+}
+
+fn delivery(message: Message, step: Step) -> Text {
+  node = message.kind.to
+  if step.before.is_down(node) { return "{node} is down, and misses {message}" }
+  age = if step.delivers_old_message() { " from an earlier visit" } else { "" }
+  effect = if step.after == step.before { ", no change" } else { reaction(node, step) }
+  "{node} gets {message}{age}{effect}"
+}
+
+fn reaction(node: Node, step: Step) -> Text {
+  var text = ""
+  if step.after.saved != step.before.saved {
+    text.add(", saves {state_of(node, step.after.saved)}")
+  }
+
+  if step.before.power_of(node) is :failing(point) and step.after.is_down(node) {
+    text.add(", crashes {point.name.replace("_", " ")}")
+  }
+
+  text
+}
+
+fn state_of(node: Node, saved: Saved) -> Text {
+  (visit, state) = match node {
+    :door => (saved.door.visit, if saved.door.permits_loading { "loading" } else { "closed" })
+    :restraint =>
+      (saved.restraint.visit, if saved.restraint.is_holding { "holding" } else { "released" })
+    :dispatch => (saved.dispatch.visit, saved.dispatch.phase.name)
+  }
+
+  if visit == 0 { "no visit" } else { "visit {visit} {state}" }
+}
+
+fn fate(arrivals: [Duration]) -> Text {
+  if arrivals.is_empty() { "lost" } else { "due {arrivals.map(due => seconds(due)).join(" and ")}" }
+}
+
+fn why_impossible(event: Event) -> Text {
+  match event {
+    :dock => "the bay isn't free"
+    :finish => "no crew is loading"
+    :leave => "no trailer is cleared to leave"
+    :crash(node) | :fail_at(node, _) | :wake(node) => "{node} is already down"
+    :restart(node) => "{node} isn't down"
+    :deliver(message) => "{message} was never sent, so it can't be replayed"
+  }
+}
