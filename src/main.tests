@@ -56,3 +56,13 @@ test "bad input runs nothing, and exits with 2" with scenarios {
     expect run_command("run visit --seed -1").exit_code == 2
   })
 }
+
+const samples = embed "../scenarios/"
+
+test "each sample scenario passes" with scenarios {
+  (_, contents) = samples[each(0..samples.size)]
+  with_tool(() => {
+    outcome = run_command("run - --brief", input: contents.utf8_lossy())
+    expect outcome.exit_code == 0 and outcome.stdout.ends_with("ok: every rule held\n")
+  })
+}
