@@ -6,19 +6,30 @@ import ./commands { Command }
 import ./narration
 import ./scenario
 import ./simulator { Simulator, Stop, Trace }
+import ./storm
 import ./watcher { Step }
 
 // Simulates a loading bay's door, restraint and dispatch controllers on an unreliable network.
 type Job =
   | run(scenario: cli.FileOrDash, RunOptions)  // play a scenario, and print its trace
+  | random(RandomOptions)                      // play a random scenario, and print its trace
 
 data RunOptions {
   seed: u64 = 1,  // decides the network's random faults
   brief: Bool,    // leave out the steps that change nothing
 }
 
+data RandomOptions {
+  seed: u64 = 1,        // decides the scenario and the network's faults
+  trailers: Count = 3,  // how many trailers have to load and leave
+  brief: Bool,          // leave out the steps that change nothing
+}
+
+type Count = Size where it >= 1
+
 Job is cli.Cli
 RunOptions is cli.Cli
+RandomOptions is cli.Cli
 
 // The exit codes.
 const run_failed: u8 = 1
@@ -61,6 +72,19 @@ fn run_scenario(file: cli.FileOrDash, options: RunOptions) -> u8 {
   0
 }
 
+fn run_random(options: RandomOptions) -> u8 {
+  var simulator = Simulator.new(options.seed)
+  Console.print(narration.heading)
+  with Trace = Printer { is_brief: options.brief } {
+    storm.run(edit simulator, options.seed, options.trailers) catch stop {
+      return report_stop("seed {options.seed}", simulator, stop)
+    }
+  }
+
+  Console.print("ok: every rule held")
+  0
+}
+
 fn report_stop(place: Str, simulator: Simulator, stop: Stop) -> u8 {
   complain(run_failed, "{place}, at {narration.seconds(simulator.now)}: {narration.explain(stop)}")
 }
@@ -73,5 +97,6 @@ fn main() -> u8 {
   job = cli.read<Job>("dock") catch e { return cli.report(e) }
   match job {
     :run(file, options) => run_scenario(file, options)
+    :random(options) => run_random(options)
   }
 }

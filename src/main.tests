@@ -66,3 +66,15 @@ test "each sample scenario passes" with scenarios {
     expect outcome.exit_code == 0 and outcome.stdout.ends_with("ok: every rule held\n")
   })
 }
+
+test "the commands in a random trace make a scenario with the same trace" with scenarios {
+  seed = each(1, 2, 3)
+  with_tool(() => {
+    original = run_command("random --seed {seed}")
+    expect original.exit_code == 0 and original.stdout.contains("trailer 3 leaves")
+
+    commands = original.stdout.lines().filter_map(line => line.cut('>').1)
+    expect run_command("run - --seed {seed}", input: commands.join("\n")) == original
+    expect run_command("random --seed {seed + 1}") != original
+  })
+}

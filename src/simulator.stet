@@ -33,13 +33,15 @@ pub type Simulator {
   network: Network,
   watcher: Watcher = Watcher.new(),
   alarms: [Duration; 3] = [wake_interval; 3],  // When each controller next wakes, if it's up.
-  queued_trailers: Size = 0,
+  pub readonly queued_trailers: Size = 0,
   deadline: Deadline? = none,
 }
 
 pub fn Simulator.new(seed: u64) -> Simulator { Simulator { network: Network.new(seed) } }
 
 pub fn Simulator.site(self) -> Site { @bay.site }
+
+pub fn Simulator.allows(self, event: Event) -> Bool { @bay.allows(event) }
 
 pub fn Simulator.run(edit self, command: Command) {
   Trace.command(@now, command)
