@@ -7,12 +7,14 @@ import ./narration
 import ./scenario
 import ./simulator { Simulator, Stop, Trace }
 import ./storm
+import ./tally { Tally }
 import ./watcher { Step }
 
 // Simulates a loading bay's door, restraint and dispatch controllers on an unreliable network.
 type Job =
   | run(scenario: cli.FileOrDash, RunOptions)  // play a scenario, and print its trace
   | random(RandomOptions)                      // play a random scenario, and print its trace
+  | soak(SoakOptions)                          // play many random scenarios, and print totals
 
 data RunOptions {
   seed: u64 = 1,  // decides the network's random faults
@@ -25,11 +27,17 @@ data RandomOptions {
   brief: Bool,          // leave out the steps that change nothing
 }
 
+data SoakOptions {
+  runs: Count = 1000,   // how many scenarios to play, with the seeds from 1 up
+  trailers: Count = 3,  // how many trailers have to load and leave in each
+}
+
 type Count = Size where it >= 1
 
 Job is cli.Cli
 RunOptions is cli.Cli
 RandomOptions is cli.Cli
+SoakOptions is cli.Cli
 
 // The exit codes.
 const run_failed: u8 = 1
@@ -85,6 +93,23 @@ fn run_random(options: RandomOptions) -> u8 {
   0
 }
 
+fn run_soak(options: SoakOptions) -> u8 {
+  var tally = Tally.new()
+  with Trace = edit tally {
+    for run in 1..=options.runs {
+      seed = u64(run)
+      var simulator = Simulator.new(seed)
+      storm.run(edit simulator, seed, options.trailers) catch stop {
+        return report_stop("random --seed {seed} --trailers {options.trailers}", simulator, stop)
+      }
+    }
+  }
+
+  Console.print(tally.report())
+  Console.print("ok: every rule held")
+  0
+}
+
 fn report_stop(place: Str, simulator: Simulator, stop: Stop) -> u8 {
   complain(run_failed, "{place}, at {narration.seconds(simulator.now)}: {narration.explain(stop)}")
 }
@@ -98,5 +123,6 @@ fn main() -> u8 {
   match job {
     :run(file, options) => run_scenario(file, options)
     :random(options) => run_random(options)
+    :soak(options) => run_soak(options)
   }
 }

@@ -78,3 +78,26 @@ test "the commands in a random trace make a scenario with the same trace" with s
     expect run_command("random --seed {seed + 1}") != original
   })
 }
+
+test "a soak's totals are those of the same runs' traces, and include every fault" with scenarios {
+  with_tool(() => {
+    traces = [1, 2, 3, 4].map(seed => run_command("random --seed {seed}").stdout).join("")
+    totals = run_command("soak --runs 4").stdout
+    partway = traces.count(", crashes before")
+    for (count, label) in [
+      (12, "trailers loaded and left"),
+      (traces.count(", sends "), "messages sent"),
+      (traces.count("[lost]"), "  lost by the network"),
+      (
+        traces.lines().count(line => line.cut('[').1?.contains(" and ") == true),
+        "  repeated by the network",
+      ),
+      (traces.count(" crashes\n") + partway, "crashes"),
+      (partway, "  partway through a decision"),
+    ] {
+      expect count > 0 and totals.contains(" {count.with_commas()}  {label}\n")
+    }
+
+    expect traces.contains("from an earlier visit") and totals.ends_with("ok: every rule held\n")
+  })
+}

@@ -10,3 +10,21 @@ code=0
 echo leave | "$PROGRAM" run - > out 2> err || code=$?
 test "$code" = 1
 grep -q 'no trailer is cleared to leave' err
+
+# Many short runs, and then one long one.
+"$PROGRAM" soak --runs 10000 > out
+grep -q ' 30,000  trailers loaded and left' out
+"$PROGRAM" soak --runs 1 --trailers 30000 > out
+grep -q ' 30,000  trailers loaded and left' out
+
+# The door is silent for a week, and the hook stays on.
+"$PROGRAM" run - --brief > out <<END
+arrive
+expect lamp on within 1s
+crash door
+finish
+wait 7d
+expect hook on
+recover
+expect signal go within 1.3s
+END
