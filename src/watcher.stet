@@ -26,7 +26,10 @@ pub fn Watcher.inspect(edit self, step: Step) -> Violation? {
 
   has_released = step.before.equipment.is_hook_on and not step.after.equipment.is_hook_on
   if has_released and @closed_visit != step.before.trailer_number() { return :released_unconfirmed }
-  if step.delivers_old_message() and step.after != step.before { return :old_message_acted_on }
+
+  sends_news = step.sent is some(message) and message.visit > step.before.departures
+  has_effect = step.after != step.before or sends_news
+  if step.delivers_old_message() and has_effect { return :old_message_acted_on }
   none
 }
 

@@ -64,6 +64,21 @@ test "it catches an old message that has any effect" {
   expect verdict == if visit == 2 { none } else { :old_message_acted_on }
 }
 
+test "it lets an old message get an old answer, but not one about the present visit" {
+  visit = each(1, 2)
+  site = Site { departures: 1 }
+  event = Event.deliver(Message { kind: :hooked, visit: 1 })
+  var watcher = Watcher.new()
+  verdict = watcher.inspect(Step {
+    before: site,
+    event,
+    after: site,
+    sent: Message { kind: :closed, visit },
+  })
+
+  expect verdict == if visit == 1 { none } else { :old_message_acted_on }
+}
+
 fn every_event(messages: [Message]) -> List<Event> {
   var events: List<Event> = [:dock, :finish, :leave]
   for message in messages { events.push(:deliver(message)) }
