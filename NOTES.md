@@ -19,3 +19,14 @@
 4. A message from an earlier trailer's visit changes nothing, even just after a restart.
 5. Once the network and the controllers recover, a finished trailer gets to leave, and the next one
    gets to dock and load.
+
+## Other rules that a user would notice
+- The crew starts loading the moment that the lamp comes on, and can finish while the door is down.
+- A network fault applies to the messages that are sent after it. Those on their way still arrive.
+- `replay` delivers at once, even to a disconnected controller, but not to one that's down.
+- `recover` first crashes any controller that's still set to crash, and then restarts it.
+- Any change to the network's faults starts the deadline again.
+- When a message and a controller's alarm are due together, the message goes first.
+- A scenario is read whole before it runs, so a mistyped line runs nothing.
+- A scenario's times are whole milliseconds, and its waits may add up to 1,000 years at most, which
+  keeps the simulated clock in range.
