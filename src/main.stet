@@ -57,6 +57,8 @@ Printer is Trace {
 }
 
 fn run_scenario(file: cli.FileOrDash, options: RunOptions) -> u8 {
+  claim if Simulator.run failed _ { result == 1 }
+
   contents = io.reader_or_stdin(file.path()).read_all() catch e {
     return complain(bad_input, "{e}")
   }
@@ -76,11 +78,12 @@ fn run_scenario(file: cli.FileOrDash, options: RunOptions) -> u8 {
     }
   }
 
-  Console.print("ok: every rule held")
-  0
+  report_all_clear()
 }
 
 fn run_random(options: RandomOptions) -> u8 {
+  claim if Simulator.run failed _ { result == 1 }
+
   var simulator = Simulator.new(options.seed)
   Console.print(narration.heading)
   with Trace = Printer { is_brief: options.brief } {
@@ -89,11 +92,15 @@ fn run_random(options: RandomOptions) -> u8 {
     }
   }
 
-  Console.print("ok: every rule held")
-  0
+  report_all_clear()
 }
 
 fn run_soak(options: SoakOptions) -> u8 {
+  claim if Simulator.run failed _ { result == 1 }
+
+  // A soak passes only if it has played every run that was asked for.
+  claim if result == 0 { storm.run.calls.size == options.runs }
+
   var tally = Tally.new()
   with Trace = edit tally {
     for run in 1..=options.runs {
@@ -106,6 +113,10 @@ fn run_soak(options: SoakOptions) -> u8 {
   }
 
   Console.print(tally.report())
+  report_all_clear()
+}
+
+fn report_all_clear() -> u8 {
   Console.print("ok: every rule held")
   0
 }
@@ -119,6 +130,9 @@ fn complain(exit_code: u8, message: Str) -> u8 {
 }
 
 fn main() -> u8 {
+  // No job says "ok" once a run has stopped.
+  claim before report_all_clear() { Simulator.run never failed }
+
   job = cli.read<Job>("dock") catch e { return cli.report(e) }
   match job {
     :run(file, options) => run_scenario(file, options)

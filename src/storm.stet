@@ -27,6 +27,10 @@ type Storm { rng: random.Rng, trailers_to_come: Size }
 // Runs until that many trailers have left. It only gives the simulator commands, so the ones in its
 // trace make a scenario that repeats the run, given the simulator's seed.
 pub fn run(edit simulation: Simulator, seed: u64, trailers: Size) {
+  // It doesn't play on after the simulator has stopped, or before the last trailer has left.
+  claim if succeeds { Simulator.run never failed }
+  claim if succeeds { simulation.site().departures >= trailers }
+
   var storm = Storm { rng: random.stream(seed, 1), trailers_to_come: trailers }
   while simulation.site().departures < trailers { storm.make_move(edit simulation) }
 }

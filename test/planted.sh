@@ -1,0 +1,63 @@
+#!/bin/sh
+# The real controllers never break a rule, so this plants bugs in a copy of the source, one at a
+# time, and expects the command to report each one. It runs in an empty folder.
+set -eu
+project=$(dirname "$0")/..
+
+# plant MODULE OLD NEW builds ./dock, with the first OLD in that module replaced by NEW.
+plant() {
+  bug="$1: '$2' replaced by '$3'"
+  rm -rf src
+  cp -R "$project/src" "$project/package.stet" .
+  OLD=$2 NEW=$3 awk '
+    !found && (at = index($0, ENVIRON["OLD"])) {
+      $0 = substr($0, 1, at - 1) ENVIRON["NEW"] substr($0, at + length(ENVIRON["OLD"]))
+      found = 1
+    }
+    { print }
+    END { exit !found }
+  ' "$project/src/$1.stet" > "src/$1.stet" || give_up "that code has changed, so plant it anew"
+  stet build src/main.stet --dev -o dock > err 2>&1 || give_up "it doesn't build: $(cat err)"
+}
+
+give_up() {
+  echo "$bug: $1" >&2
+  exit 1
+}
+
+# stops VERDICT ARGUMENT... expects the command to give that verdict, exit with 1 and not say "ok".
+stops() {
+  verdict=$1
+  shift
+  code=0
+  timeout 20 ./dock "$@" > out 2> err || code=$?
+  test "$code" = 1 || give_up "dock $1 exited with $code"
+  test "$(sed 's/^dock: .*, at [0-9.]*: //' err)" = "$verdict" || give_up "dock $1 said: $(cat err)"
+  if grep -q '^ok' out; then give_up "dock $1 said ok"; fi
+}
+
+# caught VERDICT expects a soak to give that verdict. So must the random run that it names, and the
+# scenario that's made from that run's trace.
+caught() {
+  stops "$1" soak
+  seed=$(sed -n 's/^dock: random --seed \([0-9]*\) --trailers 3, .*/\1/p' err)
+  stops "$1" random --seed "$seed"
+  sed -n 's/.*> //p' out > found.dock
+  stops "$1" run found.dock --seed "$seed"
+}
+
+# Dispatch takes any visit's answer.
+plant dispatch ' and message.visit == @visit' ''
+caught "UNSAFE: the trailer is cleared to leave before it's loaded and off the hook"
+
+# The restraint takes any visit's confirmation.
+plant restraint ':closed if message.visit == @visit and' ':closed if'
+caught "UNSAFE: the hook came off before the door confirmed that loading is over"
+
+# The door answers an old question with news of the present visit.
+plant door ' or message.visit < @visit' ''
+caught "UNSAFE: a message from an earlier visit changed something"
+
+# The door doesn't repeat its answer.
+plant door 'if @permits_loading { none }' 'if @visit > 0 { none }'
+caught "STUCK: a finished trailer wasn't cleared to leave in time, though the faults had ended"
