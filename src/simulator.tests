@@ -1,3 +1,5 @@
+import ./site { CrashPoint }
+
 type Unread {}
 
 Unread is Trace {
@@ -83,4 +85,45 @@ test "the deadline is just long enough for the worst case" {
 test "a slow network gets a longer deadline" {
   slow = network.Delay { shortest: 1m, longest: 1m }
   expect after([:inject(:delay(slow)), :arrive, :check(:lamp(true), 1h)]).now == 2m
+}
+
+test "a queued trailer that's never let in is caught, but an empty yard isn't" {
+  var simulator = after(start_loading + [:finish, :wait(1s)])
+  _ = simulator.bay.apply(:leave)  // Dispatch sleeps through it.
+  simulator.alarms = [1h; 3]
+  simulator.run(:wait(10s))
+  simulator.run(:arrive)
+  expect simulator.run(:wait(10s)) fails Stop.stuck(:dock)
+  expect simulator.now == 11.2s + 1.3s
+}
+
+test "recover brings back a controller from any kind of crash, and starts the deadline" {
+  node = each(Node.all)
+  points: List<CrashPoint?> = [none, :before_save, :before_output, :before_send]
+  var simulator = after(start_loading + [:finish, :crash(node, each(points)), :recover])
+  expect simulator.site().power == [:up, :up, :up]
+  expect simulator.deadline == Deadline { need: :leave, due: 200ms + 1.3s }
+}
+
+test "the deadline is off during a fault that can lose a message, and no other" {
+  (fault, is_excuse) = each(
+    (Command.crash(:door, none), true),
+    (Command.crash(:dispatch, :before_send), true),
+    (Command.inject(:loss(1)), true),
+    (Command.inject(:lose_next(:released)), true),
+    (Command.inject(:disconnect(:door)), true),
+    (Command.inject(:repeats(100)), false),
+    (Command.inject(:delay(network.Delay { shortest: 0s, longest: 1h })), false),
+  )
+  expect (after([:arrive, fault]).deadline is none) == is_excuse
+}
+
+test "a change to the network starts the deadline again, but a replay or an arrival doesn't" {
+  (command, due) = each(
+    (Command.inject(:repeats(50)), 1.35s),
+    (Command.recover, 1.35s),
+    (Command.replay(Message { kind: :docked, visit: 1 }), 1.3s),
+    (Command.arrive, 1.3s),
+  )
+  expect after([:arrive, :wait(50ms), command]).deadline == Deadline { need: :load, due }
 }
