@@ -10,6 +10,10 @@ import ./watcher { Step, Violation, Watcher }
 // How long a controller sleeps, unless its sensor changes first.
 pub const wake_interval = 1s
 
+// How long the controllers get to meet a need, once the faults are over. At worst, they sleep until
+// an alarm, and then pass three messages: hooked, closed and released.
+pub fn time_allowed(longest_delay: Duration) -> Duration { wake_interval + longest_delay * 3 }
+
 // Hears of everything that happens, in order.
 pub port Trace {
   command(at: Duration, command: Command)
@@ -117,13 +121,12 @@ fn Simulator.pass_time(edit self, until: Duration) {
   @now = until
 }
 
-// Returns the deadline that would start now, or none while a fault excuses the controllers. At
-// worst, they sleep until an alarm, and then pass three messages: hooked, closed and released.
+// Returns the deadline that would start now, or none while a fault excuses the controllers.
 fn Simulator.fresh_deadline(self) -> Deadline? {
   if @bay.site.power.any(power => power is not :up) { return none }
   longest_delay = try @network.delivers_within()
   need = try needs.need_at(@bay.site, has_queue: @queued_trailers > 0)
-  Deadline { need, due: @now + wake_interval + longest_delay * 3 }
+  Deadline { need, due: @now + time_allowed(longest_delay) }
 }
 
 fn Simulator.restart_deadline(edit self) { @deadline = @fresh_deadline() }

@@ -32,11 +32,13 @@ pub fn run(edit simulation: Simulator, seed: u64, trailers: Size) {
   claim if succeeds { simulation.site().departures >= trailers }
 
   var storm = Storm { rng: random.stream(seed, 1), trailers_to_come: trailers }
-  while simulation.site().departures < trailers { storm.make_move(edit simulation) }
+  while simulation.site().departures < trailers {
+    move = Move.all[storm.rng.weighted(weights) else panic("the weights are positive")]
+    storm.make_move(move, edit simulation)
+  }
 }
 
-fn Storm.make_move(edit self, edit simulation: Simulator) {
-  move = Move.all[@rng.weighted(weights) else panic("the weights are positive")]
+fn Storm.make_move(edit self, move: Move, edit simulation: Simulator) {
   node = @pick(Node.all)
   is_down = simulation.site().is_down(node)
   match move {

@@ -8,8 +8,81 @@ Unread is Trace {
   fn step(self, _at: Duration, _step: Step, _arrivals: [Duration]) {}
 }
 
-test "every trailer gets through any storm safely" (seed: u64) with Trace = Unread {} {
+with Trace = Unread {}
+
+test "every trailer gets through any storm safely" (seed: u64) {
   var simulation = Simulator.new(seed)
   run(edit simulation, seed, trailers: 4)
   expect simulation.site().departures == 4 and simulation.site().trailer is none
+}
+
+type Recorder { commands: List<Command> = [] }
+
+Recorder is Trace {
+  fn command(edit self, _at: Duration, command: Command) { @commands.push(command) }
+  fn step(self, _at: Duration, _step: Step, _arrivals: [Duration]) {}
+}
+
+// Returns the commands that one move gives to a copy of the simulator.
+fn commands_of(move: Move, take simulation: Simulator, seed: u64) -> List<Command> {
+  var storm = Storm { rng: random.new(seed), trailers_to_come: 0 }, recorder = Recorder {}
+  with Trace = edit recorder { storm.make_move(move, edit simulation) }
+  recorder.commands
+}
+
+test "a calm spell ends every fault, and outlasts the deadline that starts with it" {
+  commands = commands_of(:calm_down, Simulator.new(1), 1)
+  expect commands is [:recover, :wait(span)]
+    and span > simulator.time_allowed(network.normal_delay.longest)
+}
+
+test "each restart is followed at once by a message from one of the last three visits" {
+  var simulation = Simulator.new(1)
+  for visit in 1..=4 {
+    for command in [Command.arrive, :wait(1s), :finish, :wait(1s)] { simulation.run(command) }
+    if visit < 4 { simulation.run(:leave) }
+  }
+
+  for node in Node.all { simulation.run(:crash(node, none)) }
+
+  var replayed = Set<Message>()
+  for seed in 0..200 {
+    [:restart(node), :replay(message)] = commands_of(:restart, simulation, u64(seed))
+      else panic("a restart wasn't followed by a replay")
+    expect message.kind.to == node
+    replayed.add(message)
+  }
+
+  expected = Kind.all.flat_map(kind => [2, 3, 4].map(visit => Message { kind, visit }))
+  expect replayed == Set.of(expected)
+}
+
+test "a long storm tries every fault on every controller" {
+  var simulation = Simulator.new(1), recorder = Recorder {}
+  with Trace = edit recorder { run(edit simulation, 1, trailers: 100) }
+
+  var expected: List<Command> = [
+    :recover,
+    :inject(:loss(50)),
+    :inject(:loss(100)),
+    :inject(:repeats(100)),
+    :inject(:delay(Delay { shortest: 0s, longest: 20s })),
+  ]
+  for kind in Kind.all { expected.push(:inject(:lose_next(kind))) }
+  for node in Node.all {
+    expected.append([:crash(node, none), :restart(node)])
+    expected.append([:inject(:disconnect(node)), :inject(:reconnect(node))])
+    for point in CrashPoint.all { expected.push(:crash(node, point)) }
+  }
+
+  commands = recorder.commands
+  expect expected.filter(command => not commands.has(command)) == []
+
+  // Old messages also turn up at a controller that hasn't just restarted.
+  var replays_alone = 0
+  for at in 1..commands.size {
+    if commands[at] is :replay(_) and commands[at - 1] is not :restart(_) { replays_alone += 1 }
+  }
+
+  expect replays_alone > 0
 }
