@@ -3,8 +3,8 @@
 // times, or never. So the claims here cover every mix of losses, delays, repeats and crashes.
 must only panic explicitly
 
-import ./protocol { Message }
-import ./site { Event, Site }
+import ./protocol { Message, Node }
+import ./site { Event, Saved, Site }
 
 pub type Bay { pub readonly site: Site = Site {}, sent: Set<Message> = Set() }
   // Departure is never authorized while loading is permitted.
@@ -19,6 +19,10 @@ pub type Bay { pub readonly site: Site = Site {}, sent: Set<Message> = Set() }
   claim if @site.trailer is some(trailer) and trailer.is_cleared {
     trailer.crew is :finished and not @site.equipment.is_hook_on
   }
+  // The same goes for one whose clearance has been saved, but not yet shown to the driver.
+  claim if @site.trailer is some(trailer) and is_departure_authorized(@site) {
+    trailer.crew is :finished and not @site.equipment.is_hook_on
+  }
   // The rest say why those hold after every event.
   claim controllers_agree(@site) and equipment_agrees(@site) and trailer_agrees(@site)
   claim every message in @sent { is_still_true(message, @site) }
@@ -30,7 +34,19 @@ pub fn Bay.new() -> Bay { Bay {} }
 
 pub fn Bay.was_sent(self, message: Message) -> Bool { @sent.has(message) }
 
+// The claims on a Bay would hold trivially if this refused the events that put them at risk.
 pub fn Bay.allows(self, event: Event) -> Bool {
+  // Any message that was ever sent may arrive, and a controller that's up may crash at any point.
+  claim if event is :deliver(message) { result == @was_sent(message) }
+  claim if event is :crash(node) | :fail_at(node, _) { result == not @site.is_down(node) }
+
+  // A driver may pull away on a "go", and the next may dock on an "enter", whatever else is so.
+  claim if event is :leave and @site.trailer is not none and @site.equipment.signal is :go {
+    result
+  }
+
+  claim if event is :dock and @site.trailer is none and @site.equipment.signal is :enter { result }
+
   if event is :deliver(message) { @was_sent(message) } else { @site.allows(event) }
 }
 
@@ -52,6 +68,24 @@ pub fn Bay.apply(edit self, event: Event) -> Message? {
   // No crash or stray message takes back a decision that has been saved.
   claim progress(@site) >= progress(old @site)
 
+  // The network forgets no message, and invents none.
+  claim every message: Message {
+    @was_sent(message) == ((old self).was_sent(message) or result == message)
+  }
+
+  // A message carries the number of the latest trailer to dock, or of an earlier one. So once a
+  // trailer has left, all that was sent during its visit counts as old in the claim above.
+  claim if result is some(message) {
+    message.visit <= @site.departures + if @site.trailer is none { 0 } else { 1 }
+  }
+
+  // Only the controller that woke or was sent to can save or send, and only if it's up.
+  claim every node: Node {
+    if actor(event) != node or (old @site).is_down(node) {
+      has_same_memory(node, old @site.saved, @site.saved) and result?.kind.from != node
+    }
+  }
+
   outgoing = @site.apply(event)
   if outgoing is some(message) { @sent.add(message) }
   outgoing
@@ -66,6 +100,22 @@ spec fn is_departure_authorized(site: Site) -> Bool {
   site.saved.dispatch.phase is :cleared
     or site.equipment.signal is :go
     or site.trailer?.is_cleared == true
+}
+
+spec fn actor(event: Event) -> Node? {
+  match event {
+    :wake(node) => node
+    :deliver(message) => message.kind.to
+    else => none
+  }
+}
+
+spec fn has_same_memory(node: Node, before: Saved, after: Saved) -> Bool {
+  match node {
+    :door => after.door == before.door
+    :restraint => after.restraint == before.restraint
+    :dispatch => after.dispatch == before.dispatch
+  }
 }
 
 // How many decisions have been saved. A whole visit takes seven.
