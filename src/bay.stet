@@ -3,6 +3,7 @@
 // times, or never. So the claims here cover every mix of losses, delays, repeats and crashes.
 must only panic explicitly
 
+import ./leads
 import ./protocol { Message, Node }
 import ./site { Event, Saved, Site }
 
@@ -68,6 +69,19 @@ pub fn Bay.apply(edit self, event: Event) -> Message? {
   // No crash or stray message takes back a decision that has been saved.
   claim progress(@site) >= progress(old @site)
 
+  // While every controller runs, no wake or message makes a trailer wait anew, or sets back one
+  // that's waiting. That includes the messages that come late or twice.
+  claim if leads.is_running(old @site) and event is :wake(_) | :deliver(_) {
+    leads.is_running(@site) and has_same_trailer(old @site, @site)
+  }
+
+  claim if leads.is_running(old @site)
+      and event is :wake(_) | :deliver(_)
+      and leads.is_owed(@site) {
+    leads.is_owed(old @site)
+      and every lead: Event { leads.is_kept(lead, old @site, event, @site, result) }
+  }
+
   // The network forgets no message, and invents none.
   claim every message: Message {
     @was_sent(message) == ((old self).was_sent(message) or result == message)
@@ -100,6 +114,11 @@ spec fn is_departure_authorized(site: Site) -> Bool {
   site.saved.dispatch.phase is :cleared
     or site.equipment.signal is :go
     or site.trailer?.is_cleared == true
+}
+
+spec fn has_same_trailer(before: Site, after: Site) -> Bool {
+  (after.trailer is none) == (before.trailer is none)
+    and (after.trailer?.crew == :finished) == (before.trailer?.crew == :finished)
 }
 
 spec fn actor(event: Event) -> Node? {

@@ -1,29 +1,59 @@
-// States that the bay can't get stuck, as a function whose claims are proved for every state that a
-// bay can be in. The simulator doesn't call it, but gets the same effect from its timers.
+// States that the bay recovers from any state, whatever order the controllers wake in and the
+// messages arrive in. It assumes nothing about time, so it also holds for timers and networks that
+// aren't the simulator's.
 must only panic explicitly
 
 import ./bay { Bay }
-import ./protocol { Node }
+import ./leads
+import ./protocol { Message, Node }
+import ./site { Event, Site }
 
-// Brings every controller back, and then wakes each one once, on a network that loses nothing.
-pub fn recover(edit bay: Bay) {
+// A controller wakes, or a message arrives. That may be any message that was ever sent.
+pub type Turn = wake(Node) | deliver(Message)
+
+// Brings every controller back, plays the turns, and returns how many whole rounds they made. A
+// round lasts until each controller has woken, and each message that was sent in the round before
+// has arrived. Any amount else can happen in it, so every recovered network keeps making rounds.
+pub fn recover(edit bay: Bay, turns: [Turn]) -> Int {
   // A finished trailer gets to leave.
-  claim if old bay.site.trailer?.crew == :finished { bay.allows(:leave) }
+  claim if result >= 4 and old bay.site.trailer?.crew == :finished { bay.allows(:leave) }
 
   // A trailer that hasn't finished gets to load.
-  claim if old bay.site.trailer is some(trailer) and trailer.crew is not :finished {
+  claim if result >= 4 and old bay.site.trailer is some(trailer) and trailer.crew is not :finished {
     bay.site.equipment.is_lamp_on
   }
 
   // An empty bay lets the next trailer in.
-  claim if old bay.site.trailer is none { bay.allows(:dock) }
+  claim if result >= 4 and old bay.site.trailer is none { bay.allows(:dock) }
 
   bring_back(edit bay, :door)
   bring_back(edit bay, :restraint)
   bring_back(edit bay, :dispatch)
-  exchange(edit bay, :door)
-  exchange(edit bay, :restraint)
-  exchange(edit bay, :dispatch)
+
+  var rounds = 0, this_round = wakes(), next_round = wakes()
+  for turn in turns {
+    invariant leads.is_running(bay.site)
+    invariant (bay.site.trailer is none) == (old bay.site.trailer is none)
+    invariant (bay.site.trailer?.crew == :finished) == (old bay.site.trailer?.crew == :finished)
+    invariant if leads.is_owed(bay.site) {
+      has_lead(this_round, bay.site, 3 - rounds) or has_lead(next_round, bay.site, 2 - rounds)
+    }
+
+    event: Event = match turn {
+      :wake(node) => :wake(node)
+      :deliver(message) => :deliver(message)
+    }
+
+    if not bay.allows(event) { continue }
+    _ = this_round.swap_remove(event)
+    if bay.apply(event) is some(message) { next_round.add(:deliver(message)) }
+    if this_round.is_empty() {
+      rounds += 1
+      this_round = replace(edit next_round, wakes())
+    }
+  }
+
+  rounds
 }
 
 fn bring_back(edit bay: Bay, node: Node) {
@@ -31,12 +61,12 @@ fn bring_back(edit bay: Bay, node: Node) {
   if bay.site.is_down(node) { _ = bay.apply(:restart(node)) }
 }
 
-// Wakes a controller, and passes on its message and the two that can follow from it.
-fn exchange(edit bay: Bay, node: Node) {
-  proved require not bay.site.is_down(node)
+fn wakes() -> Set<Event> {
+  Set.of([Event.wake(:door), :wake(:restraint), :wake(:dispatch)])
+}
 
-  first = bay.apply(:wake(node)) else return
-  second = bay.apply(:deliver(first)) else return
-  third = bay.apply(:deliver(second)) else return
-  _ = bay.apply(:deliver(third))
+spec fn has_lead(events: Set<Event>, site: Site, most: Int) -> Bool {
+  any lead in events {
+    leads.messages_after(lead, site) is some(count) and count <= most
+  }
 }

@@ -1,18 +1,46 @@
-import ./site
+import random
+import ./protocol { Kind }
 
-test "recovery alone takes trailers through, though every message before it is lost" {
-  var bay = Bay.new()
+// One whole round: each controller wakes, and every message of the first two visits arrives.
+fn round() -> List<Turn> {
+  Node.all.map(node => Turn.wake(node))
+    + [1, 2].flat_map(visit => Kind.all.map(kind => Turn.deliver(Message { kind, visit })))
+}
+
+test "recovery alone takes trailers through, though every message before it is lost" (seed: u64) {
+  var bay = Bay.new(), rng = random.new(seed)
   for _ in 0..2 {
-    for event in [site.Event.dock, :finish, :leave] {
+    for event in [Event.dock, :finish, :leave] {
       _ = bay.apply(event)
       for node in Node.all {
         _ = bay.apply(:wake(node))
-        _ = bay.apply(:crash(node))
+        _ = bay.apply(if rng.chance(0.5) { :crash(node) } else { :fail_at(node, :before_send) })
       }
 
-      recover(edit bay)
+      var turns = List<Turn>()
+      for _ in 0..4 {
+        var shuffled = round()
+        rng.shuffle(edit shuffled)
+        turns.append(shuffled)
+      }
+
+      expect recover(edit bay, turns) >= 4
     }
   }
 
   expect bay.site.departures == 2
+}
+
+test "a round waits for every controller, and for the messages of the round before" {
+  waking = Node.all.map(node => Turn.wake(node))
+  docked = Turn.deliver(Message { kind: :docked, visit: 1 })
+  (turns, rounds) = each(
+    (waking[1..] + waking[1..], 0),
+    (waking + waking + waking, 1),
+    (waking + [docked], 1),
+    (waking + [docked] + waking, 2),
+  )
+  var bay = Bay.new()
+  _ = bay.apply(:dock)
+  expect recover(edit bay, turns) == rounds
 }
