@@ -35,10 +35,28 @@ pub type Network {
   in_flight: Heap<Packet> = Heap(),
   packets_sent: Size = 0,
 }
+  claim is_heap(@in_flight.items(), arrives_before)
 
-pub fn Network.new(seed: u64) -> Network { Network { rng: random.new(seed) } }
+// A copy of the message is on its way, and is due by that time.
+pub spec fn Network.brings(self, message: Message, by_micros: Int) -> Bool {
+  any packet in @in_flight.items() {
+    packet.message == message and packet.due.micros() <= by_micros
+  }
+}
+
+pub spec fn Network.has_nothing_before(self, time: Duration) -> Bool {
+  every packet in @in_flight.items() { packet.due >= time }
+}
+
+pub fn Network.new(seed: u64) -> Network {
+  claim result.has_nothing_before(0s)
+
+  Network { rng: random.new(seed) }
+}
 
 pub fn Network.inject(edit self, fault: Fault) {
+  claim identical(@in_flight, old @in_flight)
+
   edit conditions = @conditions
   match fault {
     :loss(percent) => conditions.loss = percent
@@ -51,7 +69,11 @@ pub fn Network.inject(edit self, fault: Fault) {
 }
 
 // Ends every fault. Messages that are already on their way still arrive when they were due.
-pub fn Network.recover(edit self) { @conditions = Conditions {} }
+pub fn Network.recover(edit self) {
+  claim @delivers_within() == 100ms and identical(@in_flight, old @in_flight)
+
+  @conditions = Conditions {}
+}
 
 // Returns how long a message that's sent now can take, or none if it may be lost.
 pub fn Network.delivers_within(self) -> Duration? {
@@ -62,6 +84,18 @@ pub fn Network.delivers_within(self) -> Duration? {
 
 // Returns when each copy of the message will arrive. There's none if it's lost.
 pub fn Network.send(edit self, message: Message, now: Duration) -> List<Duration> {
+  // A network that promises a time keeps its promise, and makes the same one for the next message.
+  claim if (old self).delivers_within() is some(longest) {
+    @brings(message, now.micros() + longest.micros()) and @delivers_within() == longest
+  }
+
+  // Nothing that's on its way is dropped, and nothing arrives before it was sent.
+  claim every other: Message, time: Int {
+    if (old self).brings(other, time) { @brings(other, time) }
+  }
+
+  claim if (old self).has_nothing_before(now) { @has_nothing_before(now) }
+
   if @loses(message.kind) { return [] }
   copies = if @happens(@conditions.repeats) { 2 } else { 1 }
   var arrivals = List<Duration>()
@@ -78,6 +112,20 @@ pub fn Network.send(edit self, message: Message, now: Duration) -> List<Duration
 
 // Takes the next message off the network, with its time, if it arrives by `limit`.
 pub fn Network.next_arrival(edit self, limit: Duration) -> (Duration, Message)? {
+  // It gives the earliest message, on time, and leaves the others on their way.
+  claim match result {
+    none => identical(self, old self) and @has_nothing_before(limit)
+    some((due, message)) => due <= limit
+      and (old self).has_nothing_before(due)
+      and @has_nothing_before(due)
+      and (old self).brings(message, due.micros())
+      and every other: Message, time: Int {
+        if other != message and (old self).brings(other, time) { @brings(other, time) }
+      }
+  }
+
+  claim @delivers_within() == (old self).delivers_within()
+
   if (try @in_flight.peek()).due > limit { return none }
   packet = try @in_flight.pop(arrives_before)
   (packet.due, packet.message)
