@@ -1,6 +1,9 @@
 // Runs a bay in simulated time, over the simulated network, and has the watcher check every step.
+part simulator_terms
+
 import ./bay { Bay }
 import ./commands { Command, Condition }
+import ./leads
 import ./needs { Need }
 import ./network { Network }
 import ./protocol { Message, Node }
@@ -41,13 +44,21 @@ pub type Simulator {
   deadline: Deadline? = none,
 }
 
-pub fn Simulator.new(seed: u64) -> Simulator { Simulator { network: Network.new(seed) } }
+pub fn Simulator.new(seed: u64) -> Simulator {
+  claim result.is_sound()
+
+  Simulator { network: Network.new(seed) }
+}
 
 pub fn Simulator.site(self) -> Site { @bay.site }
 
 pub fn Simulator.allows(self, event: Event) -> Bool { @bay.allows(event) }
 
 pub fn Simulator.run(edit self, command: Command) {
+  // The controllers meet every deadline, in any scenario and with any seed.
+  claim if (old self).is_sound() { never fails Stop.stuck(_) }
+  claim if (old self).is_sound() and succeeds { @is_sound() }
+
   Trace.command(@now, command)
   match command {
     :arrive => {
@@ -80,12 +91,24 @@ pub fn Simulator.run(edit self, command: Command) {
 }
 
 fn Simulator.recover(edit self) {
+  claim never fails Stop.stuck(_)
+  claim if (old self).is_sound() and succeeds { @is_sound() and @is_calm() }
+
   @network.recover()
-  for node in Node.all {
+  for at, node in Node.all {
+    invariant @network.delivers_within() == 100ms and @now == old @now
+    invariant if (old self).is_sound() { @is_recovering() }
+    invariant every other in Node.all[..at] { @bay.site.power_of(other) is not :failing(_) }
+
     if @bay.site.power_of(node) is :failing(_) { @cause(:crash(node)) }
   }
 
-  for node in Node.all {
+  for at, node in Node.all {
+    invariant @network.delivers_within() == 100ms and @now == old @now
+    invariant if (old self).is_sound() { @is_recovering() }
+    invariant every other: Node { @bay.site.power_of(other) is not :failing(_) }
+    invariant every other in Node.all[..at] { not @bay.site.is_down(other) }
+
     if @bay.site.is_down(node) { @cause(:restart(node)) }
   }
 
@@ -95,6 +118,11 @@ fn Simulator.recover(edit self) {
 // Moves on to the next arrival or alarm. If there's none by `limit`, moves to that and returns
 // false.
 fn Simulator.advance(edit self, limit: Duration) -> Bool {
+  claim if (old self).is_sound() and old @now <= limit { never fails Stop.stuck(_) }
+  claim if (old self).is_sound() and old @now <= limit and succeeds {
+    @is_sound() and @carries_on_from(old self) and @now <= limit and (result or @now == limit)
+  }
+
   sleeper = Node.all.filter(node => not @bay.site.is_down(node)).min_by(node => @alarms[Int(node)])
   alarm = sleeper.map(node => @alarms[Int(node)]) else limit
 
@@ -139,6 +167,20 @@ fn Simulator.update_deadline(edit self) {
 
 // Makes an event happen, and then whatever follows from it at the same moment.
 fn Simulator.cause(edit self, event: Event) {
+  claim @now == old @now and not fails Stop.stuck(_)
+  claim if (old @network).delivers_within() is some(longest) {
+    @network.delivers_within() == longest
+  }
+
+  claim every node: Node {
+    if succeeds { has_due_power(node, old @bay.site, event, @bay.site) }
+  }
+
+  claim if (old self).is_on_course(event) and succeeds { @is_sound() }
+  claim if (old self).is_on_course(event) and (old self).is_routine(event) and succeeds {
+    @carries_on_from(old self)
+  }
+
   if not @bay.allows(event) { fail Stop.impossible(event) }
   @step(event)
   if woken_by(event) is some(node) and not @bay.site.is_down(node) { @step(:wake(node)) }
@@ -163,10 +205,18 @@ fn Simulator.admit_trailer(edit self) {
 
 // This is the only place where the bay changes, so no step escapes the trace or the watcher.
 fn Simulator.step(edit self, event: Event) {
+  claim if (old self).is_on_course(event) and succeeds {
+    @is_on_course(none) and @deadline?.need == @need_due()
+  }
+
+  claim if (old self).is_on_course(event) and (old self).is_routine(event) and succeeds {
+    @carries_on_from(old self)
+  }
+
   before = @bay.site
   sent = @bay.apply(event)
   step = Step { before, event, after: @bay.site, sent }
-  if event is :wake(node) { @alarms[Int(node)] = @now + wake_interval }
+  if event is :wake(node) | :restart(node) { @alarms[Int(node)] = @now + wake_interval }
   arrivals: List<Duration> = if sent is some(message) { @network.send(message, @now) } else { [] }
 
   Trace.step(@now, step, arrivals)
