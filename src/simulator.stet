@@ -59,6 +59,25 @@ pub fn Simulator.run(edit self, command: Command) {
   claim if (old self).is_sound() { never fails Stop.stuck(_) }
   claim if (old self).is_sound() and succeeds { @is_sound() }
 
+  // `recover` ends every fault.
+  claim if (old self).is_sound() and succeeds and command is :recover {
+    @is_calm() and @micros_allowed() == 1_300_000
+  }
+
+  // Once the faults are over, no trailer waits longer than is allowed to dock, load or be cleared.
+  claim if (old self).is_sound() and succeeds and (old self).need_due() is some(need) {
+    is_met(need, @bay.site) or @now.micros() - old @now.micros() <= (old self).micros_allowed()
+  }
+
+  // Splitting that wait up, or replaying messages during it, doesn't put the deadline off.
+  claim if (old self).is_sound()
+      and succeeds
+      and command is :wait(_) | :check(_, _) | :replay(_) | :arrive {
+    @carries_on_from(old self)
+  }
+
+  claim never uses Bay.apply except [Simulator.step]
+
   Trace.command(@now, command)
   match command {
     :arrive => {
@@ -79,11 +98,19 @@ pub fn Simulator.run(edit self, command: Command) {
     :recover => @recover()
     :wait(span) => {
       limit = @now + span
-      while @advance(limit) {}
+      while @advance(limit) {
+        invariant if (old self).is_sound() {
+          @is_sound() and @now <= limit and @carries_on_from(old self)
+        }
+      }
     }
     :check(condition, within) => {
       limit = @now + within
       while not condition.holds_at(@bay.site) {
+        invariant if (old self).is_sound() {
+          @is_sound() and @now <= limit and @carries_on_from(old self)
+        }
+
         if not @advance(limit) { fail Stop.unmet(condition) }
       }
     }
@@ -205,6 +232,8 @@ fn Simulator.admit_trailer(edit self) {
 
 // This is the only place where the bay changes, so no step escapes the trace or the watcher.
 fn Simulator.step(edit self, event: Event) {
+  claim if succeeds { Trace.step called and Watcher.inspect returned none }
+
   claim if (old self).is_on_course(event) and succeeds {
     @is_on_course(none) and @deadline?.need == @need_due()
   }
