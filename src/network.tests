@@ -53,3 +53,29 @@ test "a disconnected controller can't send or be sent to, until it's mended" {
   if each(true, false) { network.inject(:reconnect(:door)) } else { network.recover() }
   expect network.send(hooked, 0s).size == 1
 }
+
+test "messages that are due together arrive in the order that they were sent" {
+  visits = arrivals_with(:loss(0), 1).map(((_, message)) => message.visit)
+  expect visits.size == 1000 and visits.is_sorted()
+}
+
+test "a message that's on its way arrives when it was due, whatever changes" {
+  var network = Network.new(1)
+  network.inject(:delay(Delay { shortest: 5s, longest: 5s }))
+  _ = network.send(hooked, 0s)
+  for fault in [Fault.loss(100), :lose_next(:hooked), :disconnect(:door), :delay(normal_delay)] {
+    network.inject(fault)
+  }
+
+  if each(true, false) { network.recover() }
+  expect network.next_arrival(1h) == (5s, hooked)
+}
+
+test "recovery ends every fault" (faults: List<Fault>) {
+  var network = Network.new(1)
+  for fault in faults { network.inject(fault) }
+  network.recover()
+  for kind in Kind.all {
+    expect network.send(Message { kind, visit: 1 }, 0s) == [100ms]
+  }
+}

@@ -127,3 +127,27 @@ test "a change to the network starts the deadline again, but a replay or an arri
   )
   expect after([:arrive, :wait(50ms), command]).deadline == Deadline { need: :load, due }
 }
+
+test "a replay reaches a disconnected controller at once, but not one that's down" {
+  (fault, is_heard) =
+    each((Command.inject(:disconnect(:restraint)), true), (Command.crash(:restraint, none), false))
+  simulator = after([:arrive, fault, :replay(Message { kind: :docked, visit: 1 })])
+  expect simulator.now == 0s and simulator.site().equipment.is_hook_on == is_heard
+}
+
+test "a message goes before an alarm that's due with it" {
+  // Dispatch would ask again at 1s, but the answer arrives just then, and the run stops there.
+  var simulator = after(start_loading + [:wait(600ms), :finish, :check(:signal(:go), 1s)])
+  expect simulator.now == 1s and simulator.alarms == [1.8s, 1s, 1s]
+}
+
+test "an expectation fails unless it's so" {
+  (holds, does_not) = each(
+    (Condition.lamp(true), Condition.lamp(false)),
+    (Condition.hook(true), Condition.hook(false)),
+    (Condition.signal(:stop), Condition.signal(:go)),
+    (Condition.power(:door, true), Condition.power(:door, false)),
+  )
+  var simulator = after(start_loading + [:check(holds, 0s)])
+  expect simulator.run(:check(does_not, 0s)) fails Stop.unmet(_)
+}
