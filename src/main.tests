@@ -79,6 +79,13 @@ test "the commands in a random trace make a scenario with the same trace" with s
   })
 }
 
+test "a random run lasts until the last trailer that was asked for leaves" with scenarios {
+  with_tool(() => {
+    trace = run_command("random --trailers 5 --brief").stdout
+    expect trace.contains("trailer 5 leaves") and not trace.contains("trailer 6")
+  })
+}
+
 test "a soak's totals are those of the same runs' traces, and include every fault" with scenarios {
   with_tool(() => {
     traces = [1, 2, 3, 4].map(seed => run_command("random --seed {seed}").stdout).join("")

@@ -77,6 +77,11 @@ pub fn Network.recover(edit self) {
 
 // Returns how long a message that's sent now can take, or none if it may be lost.
 pub fn Network.delivers_within(self) -> Duration? {
+  // Whatever this excuses is left out of the simulator's deadline, and so out of its proof.
+  claim if @conditions.loss == 0 and @conditions.to_lose == [] and @conditions.disconnected == [] {
+    result == @conditions.delay.longest
+  }
+
   conditions = @conditions
   may_lose = conditions.loss > 0 or conditions.to_lose.size > 0 or conditions.disconnected.size > 0
   if may_lose { none } else { conditions.delay.longest }

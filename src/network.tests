@@ -79,3 +79,31 @@ test "recovery ends every fault" (faults: List<Fault>) {
     expect network.send(Message { kind, visit: 1 }, 0s) == [100ms]
   }
 }
+
+test "it promises a time exactly when none of its faults can lose a message" (faults: List<Fault>) {
+  var network = Network.new(1)
+  var loss = 0, longest = 100ms, is_loss_planned = false, is_cut_off = [false; 3]
+  for fault in faults {
+    network.inject(fault)
+    match fault {
+      :loss(percent) => loss = percent
+      :repeats(_) => {}
+      :delay(delay) => longest = delay.longest
+      :lose_next(_) => is_loss_planned = true
+      :disconnect(node) => is_cut_off[Int(node)] = true
+      :reconnect(node) => is_cut_off[Int(node)] = false
+    }
+
+    may_lose = loss > 0 or is_loss_planned or is_cut_off.has(true)
+    expect network.delivers_within() == if may_lose { none } else { longest }
+  }
+}
+
+test "reconnecting one controller leaves another cut off" {
+  var network = Network.new(1)
+  for fault in [Fault.disconnect(:door), :disconnect(:dispatch), :reconnect(:door)] {
+    network.inject(fault)
+  }
+
+  expect [hooked, released].map(message => network.send(message, 0s).size) == [1, 0]
+}

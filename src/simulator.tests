@@ -76,6 +76,13 @@ test "steps that achieve nothing don't put off the deadline" {
   expect simulator.now == 1.3s
 }
 
+test "a missed deadline stops the run a millisecond later" {
+  var simulator = after([:inject(:lose_next(:docked)), :arrive])
+  simulator.alarms = [1h; 3]
+  simulator.run(:wait(1300ms))
+  expect simulator.run(:wait(1ms)) fails Stop.stuck(:load)
+}
+
 test "the deadline is just long enough for the worst case" {
   // The restraint's question is lost, and the network recovers at that very moment.
   faults: List<Command> = [:inject(:loss(100)), :finish, :wait(800ms), :recover]

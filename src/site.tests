@@ -73,3 +73,29 @@ test "a cleared trailer can leave while dispatch is down, but the next one can't
   site.play(:wake(:dispatch))
   expect site.allows(:dock)
 }
+
+test "each of a visit's seven decisions can be cut short at each crash point" {
+  point = each(CrashPoint.all)
+  var site = Site {}, decisions = 0
+  for (event, sensor) in [(Event.dock, Node.dispatch), (:finish, :door), (:leave, :dispatch)] {
+    _ = site.apply(event)
+    var next: Event? = :wake(sensor)
+    while next is some(step) {
+      node = if step is :deliver(message) { message.kind.to } else { sensor }
+      before = copy site
+      var failed = copy site
+      _ = failed.apply(:fail_at(node, point))
+      expect failed.apply(step) is none
+      next = site.apply(step).map(message => Event.deliver(message))
+
+      // It's as if the controller had crashed just before the step, or else just after it.
+      var expected = if point is :before_send { copy site } else { copy before }
+      if point is :before_output { expected.saved = site.saved }
+      _ = expected.apply(:crash(node))
+      expect failed == expected
+      decisions += 1
+    }
+  }
+
+  expect decisions == 7
+}

@@ -78,11 +78,16 @@ test "a long storm tries every fault on every controller" {
   commands = recorder.commands
   expect expected.filter(command => not commands.has(command)) == []
 
-  // Old messages also turn up at a controller that hasn't just restarted.
-  var replays_alone = 0
+  // A message of any kind also turns up at a controller that hasn't just restarted.
+  var kinds = Set<Kind>()
   for at in 1..commands.size {
-    if commands[at] is :replay(_) and commands[at - 1] is not :restart(_) { replays_alone += 1 }
+    if commands[at] is :replay(message) and commands[at - 1] is not :restart(_) {
+      kinds.add(message.kind)
+    }
   }
 
-  expect replays_alone > 0
+  expect kinds == Set.of(Kind.all)
+
+  // Most trailers meet a calm spell, so a bay that's stuck is soon found out.
+  expect commands.count(command => command is :recover) > 100
 }

@@ -57,10 +57,14 @@ test "it catches a release that the door confirmed only for another trailer" {
 test "it catches an old message that has any effect" {
   visit = each(1, 2)
   before = Site { departures: 1 }
-  after = Site { ..before, saved: Saved { door: Door { visit } } }
+  kind = each(Kind.all)
+  after = each(
+    Site { ..before, saved: Saved { door: Door { visit } } },
+    Site { ..before, equipment: Equipment { is_hook_on: true } },
+    Site { ..before, power: [:down, :up, :up] },
+  )
   var watcher = Watcher.new()
-  verdict =
-    watcher.inspect(Step { before, event: :deliver(Message { kind: :hooked, visit }), after })
+  verdict = watcher.inspect(Step { before, event: :deliver(Message { kind, visit }), after })
   expect verdict == if visit == 2 { none } else { :old_message_acted_on }
 }
 

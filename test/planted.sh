@@ -49,6 +49,8 @@ caught() {
 # Dispatch takes any visit's answer.
 plant dispatch ' and message.visit == @visit' ''
 caught "UNSAFE: the trailer is cleared to leave before it's loaded and off the hook"
+stops "UNSAFE: departure is authorized while loading is permitted" \
+  run "$project/scenarios/late-messages.dock"
 
 # The restraint takes any visit's confirmation.
 plant restraint ':closed if message.visit == @visit and' ':closed if'
@@ -57,6 +59,18 @@ caught "UNSAFE: the hook came off before the door confirmed that loading is over
 # The door answers an old question with news of the present visit.
 plant door ' or message.visit < @visit' ''
 caught "UNSAFE: a message from an earlier visit changed something"
+
+# A repeated question reopens the door.
+plant door 'if message.visit > @visit' 'if message.visit >= @visit'
+caught "UNSAFE: loading is permitted or under way without the hook"
+
+# Dispatch never sees the bay empty.
+plant dispatch '@phase is :cleared and not' '@phase is :occupied and not'
+caught "STUCK: a queued trailer wasn't let into the empty bay in time, though the faults had ended"
+
+# The restraint doesn't repeat its question.
+plant restraint 'if @is_holding { Message' 'if @visit == 0 and @is_holding { Message'
+caught "STUCK: a docked trailer wasn't permitted to load in time, though the faults had ended"
 
 # The door doesn't repeat its answer.
 plant door 'if @permits_loading { none }' 'if @visit > 0 { none }'
