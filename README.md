@@ -77,9 +77,11 @@ To turn a random run into a scenario that you can edit, keep its commands:
 
 ## What's proved
 
-These hold for any number of trailers, whatever is lost, delayed or repeated, and whenever the
-controllers crash (src/bay.stet). They're about the code that the simulator runs, and take its model
-of the equipment, crews and drivers (src/site.stet) as given.
+The proofs are about the code that the simulator runs. They take its model of the equipment, crews
+and drivers (src/site.stet) as given, and say nothing about a run that panics or never ends.
+
+**Safety** (src/bay.stet) holds for any number of trailers, whatever is lost, delayed or repeated,
+and whenever the controllers crash.
 
 - Departure is never authorized while loading is permitted.
 - The hook is on whenever loading is permitted or a forklift is inside. It comes off only after the
@@ -87,15 +89,37 @@ of the equipment, crews and drivers (src/site.stet) as given.
 - A trailer that's cleared to leave has been loaded, and is off the hook.
 - A message from the visit of a trailer that has left changes nothing, even just after a restart. It
   may get an answer, but only about that same visit.
-- The bay can't get stuck (src/recovery.stet). From any state, bring the controllers back, wake each
-  one in turn and deliver what they send. Then a finished trailer may leave, an unfinished one may
-  load, and an empty bay lets the next one in.
+- The model doesn't dodge those rules. Any message that was ever sent may arrive at any time, any
+  controller that's up may crash, and a driver may always pull away on a "go". Only the controller
+  that woke or got a message saves or sends anything.
+
+**Recovery** holds from any state that those faults can leave.
+
+- In any order (src/recovery.stet). Bring the controllers back, and let them wake and messages arrive
+  in any order, with late and repeated ones among them. Call it a round once each controller has
+  woken, and the messages sent in the round before have arrived. After four rounds, a finished trailer
+  may leave, an unfinished one may load, and an empty bay lets the next one in. The code that counts
+  the rounds is only tested.
+- In time (src/simulator.stet). While no controller is down or set to crash, and no message can be
+  lost, a trailer waits no more than one second plus three of the longest delays to dock, load or be
+  cleared. A change to the network starts that time again, and `recover` makes it 1.3s. So no scenario
+  and no seed ends with `STUCK`. That a run doesn't stop for some other reason first is only tested.
+
+**Verdicts** (src/main.stet). Each step of a run is shown to the watcher, and the run goes on only if
+that has no objection. Once a run has stopped, the command doesn't give its `ok`, and exits with 1.
+A soak passes only after playing as many runs as were asked for.
 
 ## What's checked as it runs, or only tested
 
-- A separate watcher checks the first four of those after every step, and stops the run with `UNSAFE`.
-- How soon the bay recovers, with messages and timers in any order, isn't proved. While every
-  controller is up and nothing can be lost, each run checks that a trailer waits no more than one second
-  plus three of the longest delays to dock, load or be cleared. If not, it stops with `STUCK`.
-- The network, the timers, those two checks, scenarios and traces are only tested. One test takes the
-  watcher through every state that two visits can reach.
+Two checks run all the time, for whoever changes a controller and hasn't yet proved it.
+
+- A separate watcher checks the first four safety rules after every step, and stops the run with
+  `UNSAFE`. One test takes it through every state that two visits can reach.
+- A trailer that waits longer than the time above stops the run with `STUCK`.
+
+That these two catch a broken controller is only tested. test/planted.sh builds the command with one
+bug at a time, and expects `soak`, `random` and `run` to report it.
+
+Also only tested: the model of the equipment and of crashes partway through a step, how each network
+fault takes effect, the faults that a random scenario tries, `expect`, reading scenarios, traces and a
+soak's totals.

@@ -13,7 +13,7 @@ pub type Turn = wake(Node) | deliver(Message)
 
 // Brings every controller back, plays the turns, and returns how many whole rounds they made. A
 // round lasts until each controller has woken, and each message that was sent in the round before
-// has arrived. Any amount else can happen in it, so every recovered network keeps making rounds.
+// has arrived. It may hold any number of other turns, so any recovered network keeps making rounds.
 pub fn recover(edit bay: Bay, turns: [Turn]) -> Int {
   // A finished trailer gets to leave.
   claim if result >= 4 and old bay.site.trailer?.crew == :finished { bay.allows(:leave) }

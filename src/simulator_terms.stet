@@ -105,7 +105,7 @@ spec fn Simulator.carries_on_from(self, earlier: Simulator) -> Bool {
     }
 }
 
-// An event that the simulator brings about by itself, as time passes.
+// An event that's no excuse for a new deadline, unless it meets the need.
 spec fn Simulator.is_routine(self, event: Event) -> Bool {
   event is :dock or (event is :wake(_) | :deliver(_) and @deadline?.need == @need_due())
 }
