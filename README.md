@@ -106,8 +106,8 @@ and whenever the controllers crash.
   and no seed ends with `STUCK`. That a run doesn't stop for some other reason first is only tested.
 
 **Verdicts** (src/main.stet). Each step of a run is shown to the watcher, and the run goes on only if
-that has no objection. Once a run has stopped, the command doesn't give its `ok`, and exits with 1.
-A soak passes only after playing as many runs as were asked for.
+that has no objection. Once a run has stopped, the command doesn't report success, and exits with 1.
+A soak passes only after playing as many runs as were asked for. The words printed are only tested.
 
 ## What's checked as it runs, or only tested
 

@@ -130,8 +130,9 @@ fn complain(exit_code: u8, message: Str) -> u8 {
 }
 
 fn main() -> u8 {
-  // No job says "ok" once a run has stopped.
+  // Once a run has stopped, no job says "ok", and the exit code is 1.
   claim before report_all_clear() { Simulator.run never failed }
+  claim if Simulator.run failed _ { result == 1 }
 
   job = cli.read<Job>("dock") catch e { return cli.report(e) }
   match job {

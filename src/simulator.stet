@@ -232,7 +232,12 @@ fn Simulator.admit_trailer(edit self) {
 
 // This is the only place where the bay changes, so no step escapes the trace or the watcher.
 fn Simulator.step(edit self, event: Event) {
-  claim if succeeds { Trace.step called and Watcher.inspect returned none }
+  claim if succeeds { Trace.step called }
+  claim if succeeds {
+    any Watcher.inspect(_, shown) returned none {
+      shown.before == old @bay.site and shown.event == event and shown.after == @bay.site
+    }
+  }
 
   claim if (old self).is_on_course(event) and succeeds {
     @is_on_course(none) and @deadline?.need == @need_due()
