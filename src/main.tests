@@ -44,6 +44,15 @@ test "a scenario that goes wrong keeps its trace, names the line and exits with 
   })
 }
 
+test "a plain expect fails unless it's so already, even if it's about to be" with scenarios {
+  with_tool(() => {
+    outcome = run_command("run -", input: "delay 0s\narrive\nexpect hook off\nexpect hook on")
+    expect outcome.exit_code == 1
+    expect outcome.stderr == "dock: line 4, at 0.000: expected hook on\n"
+    expect outcome.stdout.ends_with("> expect hook on\n")
+  })
+}
+
 test "bad input runs nothing, and exits with 2" with scenarios {
   with_tool(() => {
     expect run_command("run -", input: "arrive\ncrash gate") == CommandResult {
