@@ -76,6 +76,12 @@ pub fn Simulator.run(edit self, command: Command) {
     @carries_on_from(old self)
   }
 
+  // An expectation that passes is true. A plain one only looks, and passes just if it's so already.
+  claim if succeeds and command is :check(condition, _) { condition.holds_at(@bay.site) }
+  claim if command is :check(condition, within) and within == 0s {
+    succeeds == condition.holds_at(old @bay.site) and identical(self, old self)
+  }
+
   claim never uses Bay.apply except [Simulator.step]
 
   Trace.command(@now, command)
