@@ -26,6 +26,8 @@
 - `replay` delivers at once, even to a disconnected controller, but not to one that's down.
 - `recover` first crashes any controller that's still set to crash, and then restarts it.
 - Any change to the network's faults starts the deadline again.
+- A message with no delay arrives in the next `wait` or `within`, even one of 0s. A plain `expect`
+  only looks, so it doesn't see what that message will do.
 - When a message and a controller's alarm are due together, the message goes first.
 - A scenario is read whole before it runs, so a mistyped line runs nothing.
 - A scenario's times are whole milliseconds, and its waits may add up to 1,000 years at most, which

@@ -16,7 +16,7 @@ pub type Command =
   | inject(Fault)
   | recover
   | wait(Span)
-  | check(Condition, within: Span)
+  | check(Condition, within: Span?)  // With no time given, it only looks.
 
 pub type Condition =
   | lamp(is_on: Bool)
@@ -52,8 +52,8 @@ Command is Shown {
       :inject(:reconnect(node)) => "reconnect {node}"
       :recover => "recover"
       :wait(span) => "wait {span}"
-      :check(condition, within) if within == 0s => "expect {condition}"
-      :check(condition, within) => "expect {condition} within {within}"
+      :check(condition, none) => "expect {condition}"
+      :check(condition, some(within)) => "expect {condition} within {within}"
     }
   }
 }

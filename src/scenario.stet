@@ -34,7 +34,7 @@ pub fn parse(text: Str) -> List<Line> {
     if code.is_blank() { continue }
     command = parse_command(code.words().list()) catch problem { fail BadLine { number, problem } }
 
-    if command is :wait(span) | :check(_, span) { longest_run += span }
+    if command is :wait(span) | :check(_, some(span)) { longest_run += span }
     if longest_run > clock_range { fail BadLine { number, problem: :too_long } }
     lines.push(Line { number, command })
   }
@@ -60,7 +60,7 @@ fn parse_command(words: [Str]) -> Command {
     ["reconnect", node] => :inject(:reconnect(parse_node(node)))
     ["recover"] => :recover
     ["wait", span] => :wait(parse_span(span))
-    ["expect", what, state] => :check(parse_condition(what, state), 0s)
+    ["expect", what, state] => :check(parse_condition(what, state), none)
     ["expect", what, state, "within", span] =>
       :check(parse_condition(what, state), parse_span(span))
     else => fail Problem.command

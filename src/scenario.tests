@@ -17,6 +17,7 @@ const every_command = """
   expect lamp on
   expect hook off within 5s
   expect signal go
+  expect signal stop within 0s
   expect restraint down
   expect door up
   """

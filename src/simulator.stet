@@ -78,7 +78,7 @@ pub fn Simulator.run(edit self, command: Command) {
 
   // An expectation that passes is true. A plain one only looks, and passes just if it's so already.
   claim if succeeds and command is :check(condition, _) { condition.holds_at(@bay.site) }
-  claim if command is :check(condition, within) and within == 0s {
+  claim if command is :check(condition, none) {
     succeeds == condition.holds_at(old @bay.site) and identical(self, old self)
   }
 
@@ -110,7 +110,8 @@ pub fn Simulator.run(edit self, command: Command) {
         }
       }
     }
-    :check(condition, within) => {
+    :check(condition, none) => if not condition.holds_at(@bay.site) { fail Stop.unmet(condition) }
+    :check(condition, some(within)) => {
       limit = @now + within
       while not condition.holds_at(@bay.site) {
         invariant if (old self).is_sound() {

@@ -155,6 +155,15 @@ test "an expectation fails unless it's so" {
     (Condition.signal(:stop), Condition.signal(:go)),
     (Condition.power(:door, true), Condition.power(:door, false)),
   )
-  var simulator = after(start_loading + [:check(holds, 0s)])
-  expect simulator.run(:check(does_not, 0s)) fails Stop.unmet(_)
+  within = each<Duration?>(none, 0s)
+  var simulator = after(start_loading + [:check(holds, within)])
+  expect simulator.run(:check(does_not, within)) fails Stop.unmet(_)
+}
+
+test "a message with no delay arrives in a wait or a within, even one of no time" {
+  no_delay = network.Delay { shortest: 0s, longest: 0s }
+  var simulator = after([:inject(:delay(no_delay)), :arrive])
+  expect not simulator.site().equipment.is_hook_on
+  simulator.run(each(Command.wait(0s), Command.check(:lamp(true), 0s)))
+  expect simulator.now == 0s and simulator.site().equipment.is_lamp_on
 }
