@@ -75,3 +75,8 @@ caught "STUCK: a docked trailer wasn't permitted to load in time, though the fau
 # The door doesn't repeat its answer.
 plant door 'if @permits_loading { none }' 'if @visit > 0 { none }'
 caught "STUCK: a finished trailer wasn't cleared to leave in time, though the faults had ended"
+
+# This one is no bug: the door answers an old question with an old answer, as the rules allow.
+plant door 'or message.visit < @visit { return none }' '{ return none }
+  if message.visit < @visit { return Message { kind: :closed, visit: message.visit } }'
+timeout 20 ./dock soak > out 2> err || give_up "dock soak said: $(cat err)"
