@@ -54,6 +54,33 @@ test "it catches a release that the door confirmed only for another trailer" {
   expect verdict == if visit == 2 { none } else { :released_unconfirmed }
 }
 
+type EarlyVisit = Int where 1 <= it <= 3
+type News = sent(Kind, EarlyVisit) | departure
+
+test "it passes a release just if the door closed this visit while it lasted" (history: [News]) {
+  var watcher = Watcher.new(), site = copy hooked_site, sent_in_visit = Set<Message>()
+  for news in history {
+    match news {
+      :sent(kind, visit) => {
+        sent = Message { kind, visit }
+        step = Step { before: site, event: :wake(kind.from), after: site, sent }
+        expect watcher.inspect(step) is none
+        sent_in_visit.add(sent)
+      }
+      :departure => {
+        site.departures += 1
+        sent_in_visit = Set()
+      }
+    }
+
+    var onlooker = copy watcher
+    after = Site { departures: site.departures }
+    verdict = onlooker.inspect(Step { before: site, event: :wake(:restraint), after })
+    is_confirmed = sent_in_visit.has(Message { kind: :closed, visit: site.departures + 1 })
+    expect verdict == if is_confirmed { none } else { :released_unconfirmed }
+  }
+}
+
 test "it catches an old message that has any effect" {
   visit = each(1, 2)
   before = Site { departures: 1 }
