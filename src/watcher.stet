@@ -14,18 +14,22 @@ pub table Violation     | meaning: Str {
   old_message_acted_on  | "a message from an earlier visit changed something"
 }
 
-// Remembers the last visit that the door was heard to close.
+// Remembers the last visit that the door was heard to close while that visit lasted.
 pub type Watcher { closed_visit: Int = 0 }
 
 pub fn Watcher.new() -> Watcher { Watcher {} }
 
 // Returns the first rule that the step breaks.
 pub fn Watcher.inspect(edit self, step: Step) -> Violation? {
-  if step.sent is some(message) and message.kind is :closed { @closed_visit = message.visit }
+  visit = step.before.trailer_number()
+  if step.sent is some(message) and message.kind is :closed and message.visit == visit {
+    @closed_visit = visit
+  }
+
   if violation_at(step.after) is some(violation) { return violation }
 
   has_released = step.before.equipment.is_hook_on and not step.after.equipment.is_hook_on
-  if has_released and @closed_visit != step.before.trailer_number() { return :released_unconfirmed }
+  if has_released and @closed_visit != visit { return :released_unconfirmed }
 
   sends_news = step.sent is some(message) and message.visit > step.before.departures
   has_effect = step.after != step.before or sends_news

@@ -1,6 +1,7 @@
 #!/bin/sh
 # The real controllers never break a rule, so this plants bugs in a copy of the source, one at a
-# time, and expects the command to report each one. It runs in an empty folder.
+# time, and expects the command to report each one, but not a harmless change. It runs in an empty
+# folder.
 set -eu
 project=$(dirname "$0")/..
 
