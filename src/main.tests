@@ -53,6 +53,14 @@ test "a plain expect fails unless it's so already, even if it's about to be" wit
   })
 }
 
+test "a comment doesn't swallow the rest of a file whose lines end with CR" with scenarios {
+  with_tool(() => {
+    outcome = run_command("run -", input: "# One visit\rarrive\rexpect signal go\r")
+    expect outcome.exit_code == 1
+    expect outcome.stderr == "dock: line 3, at 0.000: expected signal go\n"
+  })
+}
+
 test "bad input runs nothing, and exits with 2" with scenarios {
   with_tool(() => {
     expect run_command("run -", input: "arrive\ncrash gate") == CommandResult {
