@@ -34,6 +34,27 @@ test "comments, blank lines and spacing are skipped, and lines keep their number
   ]
 }
 
+table Ending | characters: Str {
+  lf         | "\n"
+  cr_lf      | "\r\n"
+  cr         | "\r"
+}
+
+data Layout { has_command: Bool, has_comment: Bool, ending: Ending }
+
+test "no command is lost or misnumbered, however the lines end" (layouts: [Layout]) {
+  commands = every_command.lines()
+  var text = "", expected = List<(Int, Text)>()
+  for index, layout in layouts {
+    command = if layout.has_command { commands[index % commands.size] } else { "" }
+    comment = if layout.has_comment { "# leave" } else { "" }
+    text.add("{command} {comment}{layout.ending.characters}")
+    if layout.has_command { expected.push((index + 1, command)) }
+  }
+
+  expect parse(text).map(line => (line.number, "{line.command}")) == expected
+}
+
 fn problem_in(line: Str) -> Problem? {
   _ = parse(line) catch bad { return bad.problem }
   none
