@@ -29,6 +29,7 @@
 - A message with no delay arrives in the next `wait` or `within`, even one of 0s. A plain `expect`
   only looks, so it doesn't see what that message will do.
 - When a message and a controller's alarm are due together, the message goes first.
-- A scenario is read whole before it runs, so a mistyped line runs nothing.
+- A scenario is read whole before it runs, so a mistyped line runs nothing. A line may end with LF,
+  CR LF or CR.
 - A scenario's times are whole milliseconds, and its waits may add up to 1,000 years at most, which
   keeps the simulated clock in range.

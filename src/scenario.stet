@@ -28,7 +28,9 @@ pub data BadLine { number: Int, problem: Problem }
 
 pub fn parse(text: Str) -> List<Line> {
   var lines = List<Line>(), longest_run = 0s
-  for index, line in text.lines() {
+
+  // `lines` doesn't split at a CR alone, so a comment would swallow the commands after it.
+  for index, line in text.replace("\r\n", "\n").replace("\r", "\n").lines() {
     number = index + 1
     (code, _) = line.cut('#')
     if code.is_blank() { continue }
