@@ -82,7 +82,9 @@ pub fn Simulator.run(edit self, command: Command) {
     succeeds == condition.holds_at(old @bay.site) and identical(self, old self)
   }
 
+  // Every step is shown to the watcher, and nothing on the way back here hides its objection.
   claim never uses Bay.apply except [Simulator.step]
+  claim if succeeds { Simulator.step never failed }
 
   Trace.command(@now, command)
   match command {
@@ -125,6 +127,7 @@ pub fn Simulator.run(edit self, command: Command) {
 }
 
 fn Simulator.recover(edit self) {
+  claim if succeeds { Simulator.step never failed }
   claim never fails Stop.stuck(_)
   claim if (old self).is_sound() and succeeds { @is_sound() and @is_calm() }
 
@@ -152,6 +155,7 @@ fn Simulator.recover(edit self) {
 // Moves on to the next arrival or alarm. If there's none by `limit`, moves to that and returns
 // false.
 fn Simulator.advance(edit self, limit: Duration) -> Bool {
+  claim if succeeds { Simulator.step never failed }
   claim if (old self).is_sound() and old @now <= limit { never fails Stop.stuck(_) }
   claim if (old self).is_sound() and old @now <= limit and succeeds {
     @is_sound() and @carries_on_from(old self) and @now <= limit and (result or @now == limit)
@@ -201,6 +205,7 @@ fn Simulator.update_deadline(edit self) {
 
 // Makes an event happen, and then whatever follows from it at the same moment.
 fn Simulator.cause(edit self, event: Event) {
+  claim if succeeds { Simulator.step never failed }
   claim @now == old @now and not fails Stop.stuck(_)
   claim if (old @network).delivers_within() is some(longest) {
     @network.delivers_within() == longest
@@ -231,6 +236,8 @@ fn woken_by(event: Event) -> Node? {
 }
 
 fn Simulator.admit_trailer(edit self) {
+  claim if succeeds { Simulator.step never failed }
+
   if @queued_trailers > 0 and @bay.allows(:dock) {
     @queued_trailers -= 1
     @cause(:dock)
