@@ -76,6 +76,9 @@ pub fn Simulator.run(edit self, command: Command) {
     @carries_on_from(old self)
   }
 
+  // A wait lasts as long as was asked, so the rules have held for all of that time.
+  claim if (old self).is_sound() and succeeds and command is :wait(span) { @now == old @now + span }
+
   // An expectation that passes is true. A plain one only looks, and passes just if it's so already.
   claim if succeeds and command is :check(condition, _) { condition.holds_at(@bay.site) }
   claim if command is :check(condition, none) {
