@@ -32,6 +32,17 @@ test "a queued trailer docks as soon as the bay is free" {
   expect site.departures == 1 and site.trailer is not none and site.saved.dispatch.visit == 2
 }
 
+type QueueLength = Int where 0 <= it <= 20
+
+test "every trailer in a queue gets its turn, and no more come" (trailers: QueueLength) {
+  var simulator = after(List.filled(trailers, Command.arrive))
+  for _ in 0..trailers {
+    for command in [Command.wait(1s), :finish, :wait(1s), :leave] { simulator.run(command) }
+  }
+
+  expect simulator.site().departures == trailers and simulator.site().trailer is none
+}
+
 test "the hook stays on for as long as the door is down, and comes off when it's back" {
   var simulator = after(start_loading + [:crash(:door, none), :finish, :wait(1h)])
   expect simulator.site().equipment.is_hook_on
