@@ -85,6 +85,12 @@ pub fn Simulator.run(edit self, command: Command) {
     succeeds == condition.holds_at(old @bay.site) and identical(self, old self)
   }
 
+  // One that's given time fails only when all of it has passed, and never takes more.
+  claim if (old self).is_sound() and command is :check(_, some(within)) {
+    (if succeeds { @now <= old @now + within })
+      and (if fails Stop.unmet(_) { @now == old @now + within })
+  }
+
   // Every step is shown to the watcher, and nothing on the way back here hides its objection.
   claim never uses Bay.apply except [Simulator.step]
   claim if succeeds { Simulator.step never failed }
@@ -158,6 +164,7 @@ fn Simulator.recover(edit self) {
 // Moves on to the next arrival or alarm. If there's none by `limit`, moves to that and returns
 // false.
 fn Simulator.advance(edit self, limit: Duration) -> Bool {
+  claim never fails Stop.unmet(_)
   claim if succeeds { Simulator.step never failed }
   claim if (old self).is_sound() and old @now <= limit { never fails Stop.stuck(_) }
   claim if (old self).is_sound() and old @now <= limit and succeeds {
@@ -208,6 +215,7 @@ fn Simulator.update_deadline(edit self) {
 
 // Makes an event happen, and then whatever follows from it at the same moment.
 fn Simulator.cause(edit self, event: Event) {
+  claim never fails Stop.unmet(_)
   claim if succeeds { Simulator.step never failed }
   claim @now == old @now and not fails Stop.stuck(_)
   claim if (old @network).delivers_within() is some(longest) {
