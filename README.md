@@ -33,8 +33,8 @@ leaves out the steps that change nothing, and `--seed` picks the random faults. 
 ok: every rule held
 ```
 
-The exit code is 0 if every rule held, 1 if a rule broke or the scenario didn't go as written, and 2
-for bad input.
+The exit code is 0 if every rule held, 1 if a rule broke or the scenario didn't go as written, 2 for
+bad input, and 101 if the output couldn't be written.
 
 ## The handshake
 
@@ -64,10 +64,10 @@ Time passes only in `wait` and `within`. The network starts out taking 100ms and
 | `loss 30%`, `repeats 10%` | That share of messages is lost, or arrives twice. |
 | `delay 2s`, `delay 50ms to 3s` | Messages take that long, so with a range they can pass each other. |
 | `lose next closed` | The next message of that kind is lost. |
-| `disconnect door`, `reconnect door` | Every message to or from it is lost, until it's reconnected. |
+| `disconnect door`, `reconnect door` | Every message that's sent to or from it is lost, until it's reconnected. Those already on their way still arrive. |
 | `replay closed(1)` | A copy of a message that was once sent arrives now. |
 | `recover` | Every fault ends, and every controller is brought back. |
-| `expect hook on` | The run fails unless that's so. Also `lamp off`, `signal go`, `door down` and the like. |
+| `expect hook on` | The run fails unless that's so already. Also `lamp off`, `signal go`, `door down` and the like. |
 | `expect signal go within 5s` | Time passes until that's so, and the run fails if it takes longer. |
 
 To turn a random run into a scenario that you can edit, keep its commands:
@@ -101,13 +101,16 @@ and whenever the controllers crash.
   may leave, an unfinished one may load, and an empty bay lets the next one in. The code that counts
   the rounds is only tested.
 - In time (src/simulator.stet). While no controller is down or set to crash, and no message can be
-  lost, a trailer waits no more than one second plus three of the longest delays to dock, load or be
-  cleared. A change to the network starts that time again, and `recover` makes it 1.3s. So no scenario
-  and no seed ends with `STUCK`. That a run doesn't stop for some other reason first is only tested.
+  lost, a trailer waits no more than one second plus three of the longest delays to dock in an empty
+  bay, load or be cleared. A change to the network starts that time again, and `recover` makes it
+  1.3s. So no scenario and no seed ends with `STUCK`. That a run doesn't stop for some other reason
+  first is only tested.
 
-**Verdicts** (src/main.stet). Each step of a run is shown to the watcher, and the run goes on only if
-that has no objection. Once a run has stopped, the command doesn't report success, and exits with 1.
-A soak passes only after playing as many runs as were asked for. The words printed are only tested.
+**Verdicts** (src/main.stet and src/simulator.stet). Each step of a run is shown to the watcher, and
+the run goes on only if that has no objection. Once a run has stopped, the command doesn't report
+success, and exits with 1. A soak passes only after playing as many runs as were asked for. A `wait`
+lasts as long as was asked. A plain `expect` changes nothing, and one with `within` gives up only when
+its time is over.
 
 ## What's checked as it runs, or only tested
 
@@ -118,8 +121,9 @@ Two checks run all the time, for whoever changes a controller and hasn't yet pro
 - A trailer that waits longer than the time above stops the run with `STUCK`.
 
 That these two catch a broken controller is only tested. test/planted.sh builds the command with one
-bug at a time, and expects `soak`, `random` and `run` to report it.
+bug at a time, and expects `soak`, `random` and `run` to report it. It also expects a harmless change
+to pass.
 
-Also only tested: the model of the equipment and of crashes partway through a step, how each network
-fault takes effect, the faults that a random scenario tries, `expect`, reading scenarios, traces and a
-soak's totals.
+Also only tested: the model of the equipment and of crashes partway through a step, the yard's queue,
+how each network fault takes effect, the faults that a random scenario tries, what an `expect` looks
+at, reading scenarios, and all that's printed.
