@@ -61,6 +61,82 @@ test "a comment doesn't swallow the rest of a file whose lines end with CR" with
   })
 }
 
+test "the lamp stays off when the crew finished while the door was down" with scenarios {
+  input = """
+    arrive
+    wait 300ms
+    crash door
+    finish
+    restart door
+    wait 200ms
+    """
+  trace = """
+         time  lamp  hook  signal
+        0.000  > arrive
+        0.000  off   off   enter   trailer 1 docks
+        0.000  off   off   stop    dispatch wakes, saves visit 1 occupied, sends docked(1) [due 0.100]
+        0.000  > wait 300ms
+        0.100  off   on    stop    restraint gets docked(1), saves visit 1 holding, sends hooked(1) [due 0.200]
+        0.200  on    on    stop    door gets hooked(1), saves visit 1 loading
+        0.300  > crash door
+        0.300  off   on    stop    door crashes
+        0.300  > finish
+        0.300  off   on    stop    the crew finishes trailer 1
+        0.300  > restart door
+        0.300  off   on    stop    door restarts with visit 1 loading
+        0.300  off   on    stop    door wakes, saves visit 1 closed, sends closed(1) [due 0.400]
+        0.300  > wait 200ms
+        0.400  off   off   stop    restraint gets closed(1), saves visit 1 released, sends released(1) [due 0.500]
+        0.500  off   off   go      dispatch gets released(1), saves visit 1 cleared
+    ok: every rule held
+    """
+  with_tool(() => {
+    expect run_command("run -", input: input) == CommandResult { stdout: trace + "\n" }
+  })
+}
+
+test "a door that restarts lights the lamp only if the crew hasn't finished" with scenarios {
+  input = """
+    arrive
+    wait 300ms
+    crash door
+    restart door
+    expect lamp on
+    crash door before save
+    finish
+    restart door
+    expect signal go within 200ms
+    """
+  trace = """
+         time  lamp  hook  signal
+        0.000  > arrive
+        0.000  off   off   enter   trailer 1 docks
+        0.000  off   off   stop    dispatch wakes, saves visit 1 occupied, sends docked(1) [due 0.100]
+        0.000  > wait 300ms
+        0.100  off   on    stop    restraint gets docked(1), saves visit 1 holding, sends hooked(1) [due 0.200]
+        0.200  on    on    stop    door gets hooked(1), saves visit 1 loading
+        0.300  > crash door
+        0.300  off   on    stop    door crashes
+        0.300  > restart door
+        0.300  on    on    stop    door restarts with visit 1 loading
+        0.300  > expect lamp on
+        0.300  > crash door before save
+        0.300  > finish
+        0.300  on    on    stop    the crew finishes trailer 1
+        0.300  off   on    stop    door wakes, crashes before save
+        0.300  > restart door
+        0.300  off   on    stop    door restarts with visit 1 loading
+        0.300  off   on    stop    door wakes, saves visit 1 closed, sends closed(1) [due 0.400]
+        0.300  > expect signal go within 200ms
+        0.400  off   off   stop    restraint gets closed(1), saves visit 1 released, sends released(1) [due 0.500]
+        0.500  off   off   go      dispatch gets released(1), saves visit 1 cleared
+    ok: every rule held
+    """
+  with_tool(() => {
+    expect run_command("run -", input: input) == CommandResult { stdout: trace + "\n" }
+  })
+}
+
 test "bad input runs nothing, and exits with 2" with scenarios {
   with_tool(() => {
     expect run_command("run -", input: "arrive\ncrash gate") == CommandResult {
