@@ -60,6 +60,12 @@ pub fn Bay.apply(edit self, event: Event) -> Message? {
     (old self).was_sent(Message { kind: :closed, visit: @site.trailer_number() })
   }
 
+  // Once the crew has finished a trailer, a lamp that's off stays off until that trailer has left.
+  claim if old @site.trailer?.crew == :finished {
+    (@site.trailer?.crew == :finished or event is :leave)
+      and (old @site.equipment.is_lamp_on or not @site.equipment.is_lamp_on)
+  }
+
   // A message from the visit of a trailer that has left changes nothing, and any answer to it is
   // just as old.
   claim if event is :deliver(message) and message.visit <= old @site.departures {
