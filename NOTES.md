@@ -1,9 +1,6 @@
 # Notes
 
 ## Open questions about the spec
-- **May the lamp come back on after the crew has finished?** Here it does, for an instant, if the door
-  was down when they finished: it restarts with what it saved, and then reads their switch. The hook
-  is still on, and the crew is taken not to go back in. The door could read the switch first instead.
 - **Should a scenario with no commands pass?** Here it does, since no rule broke. It could be refused
   as bad input, in case the file was emptied by mistake.
 
@@ -15,6 +12,8 @@
 4. A message from an earlier trailer's visit changes nothing, even just after a restart.
 5. Once the network and the controllers recover, a finished trailer gets to leave, and the next one
    gets to dock and load.
+6. Once the crew has finished a trailer, a lamp that's off stays off until that trailer has left,
+   whatever crashes or arrives.
 
 ## Other rules that a user would notice
 - A crashed door's lamp and a crashed dispatch's signal go dark, and the hook stays where it is.
@@ -26,7 +25,8 @@
   its old answer, and that answer can use up a scenario's `lose next`.
 - The hook doesn't jam, sensors don't lie and saved data isn't lost. A hook has moved by the time it's
   reported.
-- The crew starts loading the moment that the lamp comes on, and can finish while the door is down.
+- The crew starts loading the moment that the lamp comes on, and can finish while the door is down. A
+  door that restarts with its visit loading lights the lamp just if the crew hasn't finished.
 - A network fault applies to the messages that are sent after it. Those on their way still arrive.
 - `replay` delivers at once, even to a disconnected controller, but not to one that's down.
 - `recover` first crashes any controller that's still set to crash, and then restarts it.

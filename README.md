@@ -89,6 +89,7 @@ and whenever the controllers crash.
 - A trailer that's cleared to leave has been loaded, and is off the hook.
 - A message from the visit of a trailer that has left changes nothing, even just after a restart. It
   may get an answer, but only about that same visit.
+- Once the crew has finished a trailer, a lamp that's off stays off until that trailer has left.
 - The model doesn't dodge those rules. Any message that was ever sent may arrive at any time, any
   controller that's up may crash, and a driver may always pull away on a "go". Only the controller
   that woke or got a message saves or sends anything.

@@ -177,14 +177,20 @@ spec fn controllers_agree(site: Site) -> Bool {
 }
 
 // Equipment shows what its controller saved, unless that's down. A crash can leave the hook behind,
-// but then no other controller has heard of the change.
+// but then no other controller has heard of the change. The lamp may be off as soon as the crew has
+// finished, before the door has saved that.
 spec fn equipment_agrees(site: Site) -> Bool {
   saved = site.saved
   equipment = site.equipment
   is_restraint_engaged =
     saved.dispatch.phase is :occupied and saved.restraint.visit == saved.dispatch.visit
+  is_door_open = saved.door.permits_loading and not site.is_down(:door)
 
-  equipment.is_lamp_on == (saved.door.permits_loading and not site.is_down(:door))
+  (if equipment.is_lamp_on {
+    is_door_open
+  } else {
+    not is_door_open or site.trailer?.crew == :finished
+  })
     and equipment.signal
       == (if site.is_down(:dispatch) { :dark } else { saved.dispatch.phase.signal })
     and (site.is_down(:restraint) or equipment.is_hook_on == saved.restraint.is_holding)

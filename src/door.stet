@@ -23,3 +23,8 @@ pub fn Door.wake(edit self, is_crew_finished: Bool) -> Message? {
   @permits_loading = false
   Message { kind: :closed, visit: @visit }
 }
+
+// What was saved isn't enough to light the lamp, since the crew can finish while the door is down.
+pub fn Door.lights_lamp(self, is_crew_finished: Bool) -> Bool {
+  @permits_loading and not is_crew_finished
+}

@@ -147,10 +147,12 @@ fn Site.crash(edit self, node: Node) {
   }
 }
 
-// Sets a controller's equipment from what it has saved. The crew and the driver react at once.
+// Sets a controller's equipment from what it has saved, and for the door, from the crew's switch.
+// The crew and the driver react at once.
 fn Site.drive_equipment(edit self, node: Node) {
   match node {
-    :door => @equipment.is_lamp_on = @saved.door.permits_loading
+    :door =>
+      @equipment.is_lamp_on = @saved.door.lights_lamp(is_crew_finished: @trailer?.crew == :finished)
     :restraint => @equipment.is_hook_on = @saved.restraint.is_holding
     :dispatch => @equipment.signal = @saved.dispatch.phase.signal
   }
