@@ -117,7 +117,7 @@ its time is over.
 
 Two checks run all the time, for whoever changes a controller and hasn't yet proved it.
 
-- A separate watcher checks the first four safety rules after every step, and stops the run with
+- A separate watcher checks the first five safety rules after every step, and stops the run with
   `UNSAFE`. One test takes it through every state that two visits can reach.
 - A trailer that waits longer than the time above stops the run with `STUCK`.
 

@@ -12,6 +12,7 @@ pub table Violation     | meaning: Str {
   released_unconfirmed  | "the hook came off before the door confirmed that loading is over"
   cleared_too_soon      | "the trailer is cleared to leave before it's loaded and off the hook"
   old_message_acted_on  | "a message from an earlier visit changed something"
+  lamp_relit            | "the lamp came back on after the crew had finished"
 }
 
 // Remembers the last visit that the door was heard to close while that visit lasted.
@@ -34,6 +35,9 @@ pub fn Watcher.inspect(edit self, step: Step) -> Violation? {
   sends_news = step.sent is some(message) and message.visit > step.before.departures
   has_effect = step.after != step.before or sends_news
   if step.delivers_old_message() and has_effect { return :old_message_acted_on }
+
+  has_lit = step.after.equipment.is_lamp_on and not step.before.equipment.is_lamp_on
+  if has_lit and step.before.trailer?.crew == :finished { return :lamp_relit }
   none
 }
 

@@ -1,7 +1,7 @@
 import ./bay { Bay }
 import ./door { Door }
 import ./protocol { Kind, Node }
-import ./site { CrashPoint, Equipment, Saved, Trailer }
+import ./site { CrashPoint, Crew, Equipment, Saved, Trailer }
 
 // The real controllers never break a rule, so these tests show the watcher steps made by hand.
 const hooked_site = Site { equipment: Equipment { is_hook_on: true, signal: :stop } }
@@ -108,6 +108,19 @@ test "it lets an old message get an old answer, but not one about the present vi
   })
 
   expect verdict == if visit == 1 { none } else { :old_message_acted_on }
+}
+
+test "it catches a lamp that comes on after the crew has finished, but not one that's still on" {
+  crew = each(Crew.all)
+  was_on = each(true, false)
+  is_on = each(true, false)
+  var before = Site { ..hooked_site, trailer: Trailer { crew } }, after = copy before
+  before.equipment.is_lamp_on = was_on
+  after.equipment.is_lamp_on = is_on
+  var watcher = Watcher.new()
+  verdict = watcher.inspect(Step { before, event: :restart(:door), after })
+  expect verdict
+    == if (crew, was_on, is_on) == (:finished, false, true) { :lamp_relit } else { none }
 }
 
 fn every_event(messages: [Message]) -> List<Event> {

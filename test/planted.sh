@@ -65,6 +65,10 @@ caught "UNSAFE: a message from an earlier visit changed something"
 plant door 'if message.visit > @visit' 'if message.visit >= @visit'
 caught "UNSAFE: loading is permitted or under way without the hook"
 
+# The door lights the lamp without reading the crew's switch.
+plant door ' and not is_crew_finished' ' and (is_crew_finished or @visit > 0)'
+caught "UNSAFE: the lamp came back on after the crew had finished"
+
 # Dispatch never sees the bay empty.
 plant dispatch '@phase is :cleared and not' '@phase is :occupied and not'
 caught "STUCK: a queued trailer wasn't let into the empty bay in time, though the faults had ended"
