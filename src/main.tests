@@ -1,5 +1,5 @@
 // These tests run the real main on a simulated machine.
-import server/scenarios { CommandResult, run_command }
+import server/scenarios { CommandResult, run_command, write_file }
 
 const visit: [u8] = embed "../test/visit.dock"
 const visit_trace: [u8] = embed "../test/visit.trace"
@@ -147,6 +147,16 @@ test "bad input runs nothing, and exits with 2" with scenarios {
     expect run_command("run x")
       == CommandResult { exit_code: 2, stderr: "dock: \"x\": no such file or folder\n" }
     expect run_command("run visit --seed -1").exit_code == 2
+  })
+}
+
+test "a scenario with no commands is bad input" with scenarios {
+  text = each("", "\r\n", "# arrive\n\n   \n# expect signal go\n")
+  refusal = CommandResult { exit_code: 2, stderr: "dock: the scenario has no commands\n" }
+  with_tool(() => {
+    write_file("empty.dock", text)
+    expect run_command("run empty.dock") == refusal
+    expect run_command("run -", input: text) == refusal
   })
 }
 
