@@ -59,6 +59,11 @@ Printer is Trace {
 fn run_scenario(file: cli.FileOrDash, options: RunOptions) -> u8 {
   claim if Simulator.run failed _ { result == 1 }
 
+  // A scenario passes only if it has a command, and as many were played as were read.
+  claim before report_all_clear() {
+    any scenario.parse(_) returned lines { 0 < lines.size == Simulator.run.calls.size }
+  }
+
   contents = io.reader_or_stdin(file.path()).read_all() catch e {
     return complain(bad_input, "{e}")
   }
