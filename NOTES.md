@@ -1,8 +1,7 @@
 # Notes
 
 ## Open questions about the spec
-- **Should a scenario with no commands pass?** Here it does, since no rule broke. It could be refused
-  as bad input, in case the file was emptied by mistake.
+None.
 
 ## Rules that must always hold
 1. Departure is never authorized while loading is permitted.
@@ -14,6 +13,7 @@
    gets to dock and load.
 6. Once the crew has finished a trailer, a lamp that's off stays off until that trailer has left,
    whatever crashes or arrives.
+7. The program says "ok" only of a scenario that has a command.
 
 ## Other rules that a user would notice
 - A crashed door's lamp and a crashed dispatch's signal go dark, and the hook stays where it is.

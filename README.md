@@ -52,6 +52,7 @@ about the equipment.
 ## Scenarios
 
 A scenario has one command on each line, and `#` starts a comment. There are samples in scenarios/.
+One with no commands is refused as bad input.
 Time passes only in `wait` and `within`. The network starts out taking 100ms and losing nothing.
 
 | Command | What happens |

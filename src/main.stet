@@ -73,6 +73,8 @@ fn run_scenario(file: cli.FileOrDash, options: RunOptions) -> u8 {
     return complain(bad_input, "line {bad.number}: {bad.problem.message}")
   }
 
+  if lines.is_empty() { return complain(bad_input, "the scenario has no commands") }
+
   var simulator = Simulator.new(options.seed)
   Console.print(narration.heading)
   with Trace = Printer { is_brief: options.brief } {
