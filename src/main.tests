@@ -160,6 +160,17 @@ test "a scenario with no commands is bad input" with scenarios {
   })
 }
 
+test "a time that isn't a whole number of milliseconds is refused, not rounded" with scenarios {
+  command = each("wait", "expect lamp on within", "delay", "delay 0s to")
+  span = each("1.5ms", "500ns", "1.0000005s", "1.0000000000001s")
+  with_tool(() => {
+    expect run_command("run -", input: "arrive\n{command} {span}\n") == CommandResult {
+      exit_code: 2,
+      stderr: "dock: line 2: expected a time in whole milliseconds, such as 250ms, 1.5s or 2h\n",
+    }
+  })
+}
+
 const samples = embed "../scenarios/"
 
 test "each sample scenario passes" with scenarios {
