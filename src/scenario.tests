@@ -1,3 +1,5 @@
+import big { Nat }
+
 const every_command = """
   arrive
   finish
@@ -86,4 +88,62 @@ test "the waits together can't outrun the clock" {
     number: 2,
     problem: :too_long,
   }
+}
+
+table Unit | nanos: u64 {
+  y        | 31_536_000_000_000_000
+  w        | 604_800_000_000_000
+  d        | 86_400_000_000_000
+  h        | 3_600_000_000_000
+  m        | 60_000_000_000
+  s        | 1_000_000_000
+  ms       | 1_000_000
+  us       | 1000
+  ns       | 1
+}
+
+type Shift = Int where 0 <= it <= 30
+
+// So many of a unit: `digits`, followed by `zeros` zeros, with the last `places` after the point.
+data Amount { unit: Unit, digits: u16, zeros: Shift, places: Shift }
+
+fn Amount.text(self) -> Text {
+  all = "{@digits}{"0".repeat(@zeros)}".pad_start(@places, '0')
+  point = all.size - @places
+  "{all[..point]}{if @places > 0 { "." } else { "" }}{all[point..]}{@unit}"
+}
+
+fn ten_to(power: Size) -> Nat { Nat.from_u64(10).pow(power) }
+
+// Works in numbers of any size. Returns none unless the total is a whole number of milliseconds.
+fn exact_ms(amounts: [Amount]) -> Nat? {
+  var total = Nat.zero()
+  for amount in amounts {
+    scaled = Nat.from_u64(amount.digits).mul(ten_to(30 + amount.zeros - amount.places))
+    total = total.add(scaled.mul(Nat.from_u64(amount.unit.nanos)))
+  }
+
+  division = total.div_rem(ten_to(36)) else panic("that isn't zero")
+  if division.remainder.is_zero() { division.quotient } else { none }
+}
+
+test "a time is read exactly as it's written, or else refused" (first: Amount, more: [Amount]) {
+  drawn = [first] + more
+  amounts = Unit.all.filter_map(unit => drawn.first_where(amount => amount.unit == unit))
+  part = amounts[each(0..amounts.size)..].first_items(each(1, 2, 9))
+  line = "wait {part.map(amount => amount.text()).join("")}"
+  match exact_ms(part).map(ms => ms.to_u64()) {
+    none => expect problem_in(line) == :duration
+    some(some(ms)) if ms <= 1000 * 31_536_000_000 =>
+      expect parse(line) == [Line { number: 1, command: :wait(Duration.from_ms(Int(ms))) }]
+    else => expect problem_in(line) == :too_long
+  }
+}
+
+type Sliver = Int where 1 <= it <= 999_999_999
+
+test "fractions of a millisecond may add up to a whole one" (ms: u16, picos: Sliver) {
+  rest = 1_000_000_000 - picos
+  line = "wait {ms}.{picos.zero_pad(9)}ms{rest / 1000}.{(rest % 1000).zero_pad(3)}ns"
+  expect parse(line) == [Line { number: 1, command: :wait(Duration.from_ms(Int(ms) + 1)) }]
 }
