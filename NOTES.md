@@ -13,7 +13,8 @@ None.
    gets to dock and load.
 6. Once the crew has finished a trailer, a lamp that's off stays off until that trailer has left,
    whatever crashes or arrives.
-7. The program says "ok" only of a scenario that has a command.
+7. The program says "ok" only of a scenario that has a command, and that it played with exactly the
+   times written.
 
 ## Other rules that a user would notice
 - A crashed door's lamp and a crashed dispatch's signal go dark, and the hook stays where it is.
@@ -36,7 +37,8 @@ None.
 - When a message and a controller's alarm are due together, the message goes first.
 - A scenario is read whole before it runs, so a mistyped line runs nothing. A line may end with LF,
   CR LF or CR.
-- A scenario's times are whole milliseconds.
+- A scenario's times are exactly whole milliseconds. It's the total that counts, so `0.5ms500us` is
+  allowed. One that isn't whole is refused for that, even if it's also too long.
 - A scenario's `wait` and `within` times may add up to one year, and a `delay` may be one day. A
   `within` counts in full, however soon it's met. Times that are too long are refused as such, however
   long they are.

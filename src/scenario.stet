@@ -1,10 +1,10 @@
 // Reads a scenario: one command on each line, with comments after #.
-import time
 import ./commands { Command, Condition, Span }
 import ./dispatch { Signal }
 import ./network { Delay, Percent }
 import ./protocol { Kind, Message, Node, Visit }
 import ./site { CrashPoint }
+import ./spans
 
 // A Duration stops counting at about 36,000 years, and this keeps the clock well clear of that.
 const clock_range = 24h * 365 * 1000
@@ -89,8 +89,7 @@ fn parse_percent(word: Str) -> Percent {
 }
 
 fn parse_span(word: Str) -> Span {
-  span = time.parse_duration(word) else fail Problem.duration
-  if span < 0s or span.micros() % 1000 != 0 { fail Problem.duration }
+  span = spans.parse(word) else fail Problem.duration
   if span > clock_range { fail Problem.too_long }
   span
 }
