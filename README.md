@@ -52,8 +52,11 @@ about the equipment.
 ## Scenarios
 
 A scenario has one command on each line, and `#` starts a comment. There are samples in scenarios/.
-One with no commands is refused as bad input.
 Time passes only in `wait` and `within`. The network starts out taking 100ms and losing nothing.
+
+Every time has to be exactly a whole number of milliseconds. Those in `wait` and `within` may add up to
+one year (365 days), and a `delay`, or each end of its range, may be one day. A scenario that breaks
+one of these rules, or has no commands, is refused as bad input before anything runs.
 
 | Command | What happens |
 |-|-|

@@ -171,6 +171,35 @@ test "a time that isn't a whole number of milliseconds is refused, not rounded" 
   })
 }
 
+test "waits of more than a year, or a delay of more than a day, run nothing" with scenarios {
+  (input, complaint) = each(
+    (
+      "wait 364d\nexpect hook off within 1d\nwait 1ms\n",
+      "line 3: the simulated clock only runs for one year",
+    ),
+    ("delay 0s to 86400001ms\narrive\n", "line 1: a delay can't be longer than one day"),
+  )
+  with_tool(() => {
+    expect run_command("run -", input: input)
+      == CommandResult { exit_code: 2, stderr: "dock: {complaint}\n" }
+  })
+}
+
+test "exactly a year and exactly a day are allowed, as are whole times in any unit" with scenarios {
+  input = "delay 1d\nwait 1000000ns\nwait 1.999000000s\nexpect hook off within 31535998s\n"
+  trace = """
+         time  lamp  hook  signal
+        0.000  > delay 86400s to 86400s
+        0.000  > wait 1ms
+        0.001  > wait 1.999s
+        2.000  > expect hook off within 31535998s
+    ok: every rule held
+    """
+  with_tool(() => {
+    expect run_command("run -", input: input) == CommandResult { stdout: trace + "\n" }
+  })
+}
+
 const samples = embed "../scenarios/"
 
 test "each sample scenario passes" with scenarios {

@@ -6,8 +6,10 @@ import ./protocol { Kind, Message, Node, Visit }
 import ./site { CrashPoint }
 import ./spans
 
-// A Duration stops counting at about 36,000 years, and this keeps the clock well clear of that.
-const clock_range = 24h * 365 * 1000
+// Every simulated second is played, and every message is kept until it arrives. So these limit how
+// long a run takes, and how much memory.
+const clock_range = 24h * 365
+const longest_delay = 24h
 
 pub data Line { number: Int, command: Command }
 
@@ -21,7 +23,8 @@ pub table Problem | message: Str {
   duration        | "expected a time in whole milliseconds, such as 250ms, 1.5s or 2h"
   delay_order     | "the shorter delay has to come first"
   condition       | "expected lamp or hook (on, off), signal (enter, stop, go, dark) or a controller (up, down)"
-  too_long        | "the simulated clock only runs for 1,000 years"
+  too_long        | "the simulated clock only runs for one year"
+  delay_too_long  | "a delay can't be longer than one day"
 }
 
 pub data BadLine { number: Int, problem: Problem }
@@ -88,15 +91,12 @@ fn parse_percent(word: Str) -> Percent {
   Percent.of(number) else fail Problem.percent
 }
 
-fn parse_span(word: Str) -> Span {
-  span = spans.parse(word) else fail Problem.duration
-  if span > clock_range { fail Problem.too_long }
-  span
-}
+fn parse_span(word: Str) -> Span { spans.parse(word) else fail Problem.duration }
 
 fn parse_delay(first: Str, second: Str) -> Delay {
   shortest = parse_span(first)
   longest = parse_span(second)
+  if max(shortest, longest) > longest_delay { fail Problem.delay_too_long }
   if shortest > longest { fail Problem.delay_order }
   Delay { shortest, longest }
 }

@@ -79,13 +79,23 @@ test problem_in {
   "delay 2s to 1s"                      => :delay_order
   "expect lamp go"                      => :condition
   "expect signal on"                    => :condition
-  "delay 1001y"                         => :too_long
-  "wait 1000y"                          => none
+  "wait 1y"                             => none
+  "wait 1y1ms"                          => :too_long
+  "wait 99999999999999999999999y"       => :too_long
+  "wait 2y1ns"                          => :duration
+  "delay 1d"                            => none
+  "delay 1d1ms"                         => :delay_too_long
+  "delay 0s to 1d1ms"                   => :delay_too_long
+  "delay 2d to 1s"                      => :delay_too_long
+  "delay 1001y"                         => :delay_too_long
+  "delay 99999999999999999999999y"      => :delay_too_long
 }
 
 test "the waits together can't outrun the clock" {
-  expect parse("wait 600y\nexpect hook on within 600y") fails BadLine {
-    number: 2,
+  year = "wait 200d\ndelay 1d\nexpect hook on within 165d"
+  expect parse(year).size == 3
+  expect parse("{year}\n{each("wait", "expect hook on within")} 1ms") fails BadLine {
+    number: 4,
     problem: :too_long,
   }
 }
@@ -134,7 +144,7 @@ test "a time is read exactly as it's written, or else refused" (first: Amount, m
   line = "wait {part.map(amount => amount.text()).join("")}"
   match exact_ms(part).map(ms => ms.to_u64()) {
     none => expect problem_in(line) == :duration
-    some(some(ms)) if ms <= 1000 * 31_536_000_000 =>
+    some(some(ms)) if ms <= 31_536_000_000 =>
       expect parse(line) == [Line { number: 1, command: :wait(Duration.from_ms(Int(ms))) }]
     else => expect problem_in(line) == :too_long
   }

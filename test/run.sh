@@ -28,3 +28,14 @@ expect hook on
 recover
 expect signal go within 1.3s
 END
+
+# The longest delay and the longest wait. slow/busy-year.sh keeps the network busy all that time.
+"$PROGRAM" run - --brief > out <<END
+repeats 100%
+delay 1d
+arrive
+expect lamp on within 2d
+finish
+wait 363d
+expect signal go
+END

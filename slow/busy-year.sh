@@ -1,0 +1,13 @@
+#!/bin/sh
+# Tests the built program, $PROGRAM, on the busiest year that the limits allow: both questions are
+# asked every second and arrive twice, up to a day late. It takes about a minute.
+set -eu
+
+"$PROGRAM" run - --brief <<END
+repeats 100%
+delay 0s to 1d
+arrive
+wait 1y
+expect lamp on
+expect hook on
+END
