@@ -111,6 +111,10 @@ and whenever the controllers crash.
   1.3s. So no scenario and no seed ends with `STUCK`. That a run doesn't stop for some other reason
   first is only tested.
 
+**Limits** (src/scenario.stet). In a scenario that's accepted, the times that were read for `wait` and
+`within` add up to a year at most, and no delay is longer than a day. That a scenario within those
+limits is accepted is only tested.
+
 **Verdicts** (src/main.stet and src/simulator.stet). Each step of a run is shown to the watcher, and
 the run goes on only if that has no objection. Once a run has stopped, the command doesn't report
 success, and exits with 1. A soak passes only after playing as many runs as were asked for. A `wait`

@@ -30,10 +30,23 @@ pub table Problem | message: Str {
 pub data BadLine { number: Int, problem: Problem }
 
 pub fn parse(text: Str) -> List<Line> {
+  // No scenario can run for more than 365 days, or delay a message by more than one.
+  claim if succeeds {
+    result.sum(line => most_micros(line.command)) <= 365 * 86_400_000_000
+  }
+
+  claim if succeeds {
+    every line in result {
+      if line.command is :inject(:delay(delay)) { delay.longest <= 24h } else { true }
+    }
+  }
+
   var lines = List<Line>(), longest_run = 0s
 
   // `lines` doesn't split at a CR alone, so a comment would swallow the commands after it.
   for index, line in text.replace("\r\n", "\n").replace("\r", "\n").lines() {
+    invariant lines.sum(earlier => most_micros(earlier.command)) == longest_run.micros()
+
     number = index + 1
     (code, _) = line.cut('#')
     if code.is_blank() { continue }
@@ -45,6 +58,11 @@ pub fn parse(text: Str) -> List<Line> {
   }
 
   lines
+}
+
+// How far a command may move the clock.
+spec fn most_micros(command: Command) -> Int {
+  if command is :wait(span) | :check(_, some(span)) { span.micros() } else { 0 }
 }
 
 fn parse_command(words: [Str]) -> Command {
