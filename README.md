@@ -44,6 +44,7 @@ bad input, and 101 if the output couldn't be written.
 - Dispatch gives each visit the next number, n, and every message carries it. Each controller saves
   the latest visit that it knows of and how far that has got, and ignores earlier ones.
 - A controller saves, then moves its equipment, and only then sends. It remembers nothing unsaved.
+- The door reads the crew's switch before it lights the lamp, since they may finish while it's down.
 - `docked` and `hooked` are repeated every second until they're answered. Nothing ever times out.
 
 The rules are in src/door.stet, src/restraint.stet and src/dispatch.stet. NOTES.md says what's assumed
@@ -56,7 +57,9 @@ Time passes only in `wait` and `within`. The network starts out taking 100ms and
 
 Every time has to be exactly a whole number of milliseconds. Those in `wait` and `within` may add up to
 one year (365 days), and a `delay`, or each end of its range, may be one day. A scenario that breaks
-one of these rules, or has no commands, is refused as bad input before anything runs.
+one of these rules, or has no commands, is refused as bad input before anything runs. A
+simulated year takes a few seconds, or up to a minute if the network is busy all that time, as it is in
+slow/busy-year.sh.
 
 | Command | What happens |
 |-|-|
@@ -117,9 +120,11 @@ limits is accepted is only tested.
 
 **Verdicts** (src/main.stet and src/simulator.stet). Each step of a run is shown to the watcher, and
 the run goes on only if that has no objection. Once a run has stopped, the command doesn't report
-success, and exits with 1. A soak passes only after playing as many runs as were asked for. A `wait`
-lasts as long as was asked. A plain `expect` changes nothing, and one with `within` gives up only when
-its time is over.
+success, and exits with 1. A scenario passes only if it has a command, and as many were played as were
+read. A soak passes only after playing as many runs as were asked for. A `wait` lasts as long as was
+asked. A plain `expect` changes nothing, and one with `within` gives up only when its time is over.
+That each time is read exactly as it's written is only tested, against arithmetic on numbers of any
+size.
 
 ## What's checked as it runs, or only tested
 

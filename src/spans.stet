@@ -3,7 +3,7 @@
 import time
 import ./commands { Span }
 
-// One number with its unit, as `1h30.5m` has two of.
+// A number with its unit. `1h30.5m` has two.
 type Term { whole: [u8], fraction: [u8], unit_nanos: Int }
 
 // A millisecond is 10 to this power of nanoseconds.
