@@ -5,15 +5,17 @@ None.
 
 ## Rules that must always hold
 1. Departure is never authorized while loading is permitted.
-2. The hook is on whenever loading is permitted, and stays on until the door has confirmed that this
-   trailer's loading is over, however long that takes.
-3. No trailer is cleared to leave with a forklift inside, with the hook on, or before it's loaded.
+2. However the hook jams, it's really on whenever loading is permitted, and stays on until the door
+   has confirmed that this trailer's loading is over, however long that takes.
+3. No trailer is cleared to leave with a forklift inside, with the hook really on, before it's loaded
+   or refused, or before the door has closed its visit.
 4. A message from an earlier trailer's visit changes nothing, even just after a restart.
-5. Once the network and the controllers recover, a finished trailer gets to leave, and the next one
-   gets to dock and load.
+5. Once the network and the controllers recover, a finished or refused trailer gets to leave, unless
+   the hook is jammed on. The next one gets to dock, and to load unless the hook is jammed off.
 6. Once the crew has finished a trailer, a lamp that's off stays off until that trailer has left,
    whatever crashes or arrives.
-7. The program says "ok" only of a scenario that has a command, and that it played with exactly the
+7. The lamp never comes on for a refused trailer, whatever crashes or arrives.
+8. The program says "ok" only of a scenario that has a command, and that it played with exactly the
    times written.
 
 ## Other rules that a user would notice
@@ -24,14 +26,30 @@ None.
   trailer can't replace another unseen and inherit its clearance.
 - Answering an old message isn't a change. A controller that hasn't yet heard of a newer visit repeats
   its old answer, and that answer can use up a scenario's `lose next`.
-- The hook doesn't jam, sensors don't lie and saved data isn't lost. A hook has moved by the time it's
+- Sensors don't lie and saved data isn't lost. A hook that isn't jammed has moved by the time it's
   reported.
+- The hook can jam or be freed at any time, even in an empty bay or while the restraint is down. Once
+  it's freed, it moves to match what's saved, and the restraint wakes. If that's down, both wait for
+  its restart. Moving a freed hook isn't a decision, so it doesn't set off a `crash restraint before`.
+- A line ends ", but the hook is jammed" just where the restraint would have sent `released`. One that
+  crashes partway wouldn't have, so its line ends with the crash.
 - The crew starts loading the moment that the lamp comes on, and can finish while the door is down. A
-  door that restarts with its visit loading lights the lamp just if the crew hasn't finished.
+  door that restarts with its visit loading lights the lamp just if the crew hasn't finished or
+  refused.
+- A trailer can be refused once, while it's docked and its lamp has never come on, even while the door
+  is down. A door that crashes `before send` has lit the lamp for a moment, though no line shows it, so
+  it's then too late. A refused trailer can't be finished.
+- The door acts on a refusal when it next gets `hooked` or `jammed`, or restarts with the visit loading.
+  Without a refusal, `jammed` changes nothing, but gets `closed` if that's so of the door's latest visit.
 - A network fault applies to the messages that are sent after it. Those on their way still arrive.
 - `replay` delivers at once, even to a disconnected controller, but not to one that's down.
-- `recover` first crashes any controller that's still set to crash, and then restarts it.
-- Any change to the network's faults starts the deadline again.
+- `recover` mends the network, frees a jammed hook, crashes any controller that's still set to crash,
+  and then restarts those that are down.
+- Any change to the network's faults starts the deadline again, and so does a jam, a freeing or a
+  refusal.
+- A jam stops the deadline only while the hook is off and the trailer waits to load, or is on and the
+  trailer waits to leave. A refused trailer has one second plus four of the longest delays to be cleared.
+- `--trailers` counts refused trailers too. A soak totals the loaded and the refused apart.
 - A message with no delay arrives in the next `wait` or `within`, even one of 0s. A plain `expect`
   only looks, so it doesn't see what that message will do.
 - When a message and a controller's alarm are due together, the message goes first.
