@@ -9,6 +9,7 @@ pub type Span = Duration where it >= 0s
 pub type Command =
   | arrive  // A trailer joins the queue in the yard, and docks when it's signaled to.
   | finish
+  | refuse
   | leave
   | crash(Node, CrashPoint?)
   | restart(Node)
@@ -39,6 +40,7 @@ Command is Shown {
     match self {
       :arrive => "arrive"
       :finish => "finish"
+      :refuse => "refuse"
       :leave => "leave"
       :crash(node, none) => "crash {node}"
       :crash(node, some(point)) => "crash {node} {point.name.replace("_", " ")}"

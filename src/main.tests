@@ -30,6 +30,7 @@ test "a scenario that goes wrong keeps its trace, names the line and exits with 
     ("arrive\nexpect signal go within 2s", "line 2, at 2.000: expected signal go"),
     ("arrive\nwait 1s\nleave", "line 3, at 1.000: no trailer is cleared to leave"),
     ("arrive\nfinish", "line 2, at 0.000: no crew is loading"),
+    ("arrive\nrefuse\nrefuse", "line 3, at 0.000: no trailer is waiting to load"),
     ("arrive\nrestart door", "line 2, at 0.000: door isn't down"),
     ("arrive\ncrash door\ncrash door", "line 3, at 0.000: door is already down"),
     (
@@ -134,6 +135,76 @@ test "a door that restarts lights the lamp only if the crew hasn't finished" wit
     """
   with_tool(() => {
     expect run_command("run -", input: input) == CommandResult { stdout: trace + "\n" }
+  })
+}
+
+test "a refused trailer is cleared without loading, after four messages" with scenarios {
+  input = """
+    lose next docked
+    arrive
+    refuse
+    expect signal go within 1.4s
+    leave
+    """
+  trace = """
+         time  lamp  hook  signal
+        0.000  > lose next docked
+        0.000  > arrive
+        0.000  off   off   enter   trailer 1 docks
+        0.000  off   off   stop    dispatch wakes, saves visit 1 occupied, sends docked(1) [lost]
+        0.000  > refuse
+        0.000  off   off   stop    the crew refuses trailer 1
+        0.000  > expect signal go within 1.4s
+        1.000  off   off   stop    dispatch wakes, sends docked(1) [due 1.100]
+        1.100  off   on    stop    restraint gets docked(1), saves visit 1 holding, sends hooked(1) [due 1.200]
+        1.200  off   on    stop    door gets hooked(1), saves visit 1 closed, sends closed(1) [due 1.300]
+        1.300  off   off   stop    restraint gets closed(1), saves visit 1 released, sends released(1) [due 1.400]
+        1.400  off   off   go      dispatch gets released(1), saves visit 1 cleared
+        1.400  > leave
+        1.400  off   off   go      trailer 1 leaves
+        1.400  off   off   enter   dispatch wakes, saves visit 1 vacant
+    ok: every rule held
+    """
+  with_tool(() => {
+    expect run_command("run -", input: input) == CommandResult { stdout: trace + "\n" }
+  })
+}
+
+test "a door that restarts closes a visit that was refused while it was down" with scenarios {
+  input = """
+    crash door before output
+    arrive
+    wait 300ms
+    refuse
+    restart door
+    expect signal go within 200ms
+    finish
+    """
+  trace = """
+         time  lamp  hook  signal
+        0.000  > crash door before output
+        0.000  > arrive
+        0.000  off   off   enter   trailer 1 docks
+        0.000  off   off   stop    dispatch wakes, saves visit 1 occupied, sends docked(1) [due 0.100]
+        0.000  > wait 300ms
+        0.100  off   on    stop    restraint gets docked(1), saves visit 1 holding, sends hooked(1) [due 0.200]
+        0.200  off   on    stop    door gets hooked(1), saves visit 1 loading, crashes before output
+        0.300  > refuse
+        0.300  off   on    stop    the crew refuses trailer 1
+        0.300  > restart door
+        0.300  off   on    stop    door restarts with visit 1 loading
+        0.300  off   on    stop    door wakes, saves visit 1 closed, sends closed(1) [due 0.400]
+        0.300  > expect signal go within 200ms
+        0.400  off   off   stop    restraint gets closed(1), saves visit 1 released, sends released(1) [due 0.500]
+        0.500  off   off   go      dispatch gets released(1), saves visit 1 cleared
+        0.500  > finish
+    """
+  with_tool(() => {
+    expect run_command("run -", input: input) == CommandResult {
+      exit_code: 1,
+      stdout: trace + "\n",
+      stderr: "dock: line 7, at 0.500: no crew is loading\n",
+    }
   })
 }
 

@@ -38,6 +38,7 @@ fn what_happened(step: Step) -> Text? {
   match step.event {
     :dock => "{trailer} docks"
     :finish => "the crew finishes {trailer}"
+    :refuse => "the crew refuses {trailer}"
     :leave => "{trailer} leaves"
     :crash(node) => "{node} crashes"
     :fail_at(_, _) => none
@@ -88,6 +89,7 @@ fn why_impossible(event: Event) -> Text {
   match event {
     :dock => "the bay isn't free"
     :finish => "no crew is loading"
+    :refuse => "no trailer is waiting to load"
     :leave => "no trailer is cleared to leave"
     :crash(node) | :fail_at(node, _) | :wake(node) => "{node} is already down"
     :restart(node) => "{node} isn't down"

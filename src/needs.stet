@@ -6,6 +6,7 @@ pub table Need | meaning: Str {
   dock         | "a queued trailer wasn't let into the empty bay"
   load         | "a docked trailer wasn't permitted to load"
   leave        | "a finished trailer wasn't cleared to leave"
+  turn_away    | "a refused trailer wasn't cleared to leave"
 }
 
 // Returns none while it's up to the crew or a driver to act.
@@ -15,6 +16,7 @@ pub fn need_at(site: Site, has_queue: Bool) -> Need? {
     :waiting => :load
     :loading => none
     :finished => if trailer.is_cleared { none } else { :leave }
+    :refused => if trailer.is_cleared { none } else { :turn_away }
   }
 }
 
@@ -25,4 +27,6 @@ test need_at {
   Site { trailer: Trailer { crew: :loading } }, true  => none
   Site { trailer: Trailer { crew: :finished } }, true => :leave
   Site { trailer: Trailer { crew: :finished, is_cleared: true } }, true => none
+  Site { trailer: Trailer { crew: :refused } }, true  => :turn_away
+  Site { trailer: Trailer { crew: :refused, is_cleared: true } }, true => none
 }

@@ -69,6 +69,7 @@ fn parse_command(words: [Str]) -> Command {
   match words {
     ["arrive"] => :arrive
     ["finish"] => :finish
+    ["refuse"] => :refuse
     ["leave"] => :leave
     ["crash", node] => :crash(parse_node(node), none)
     ["crash", node, "before", point] => :crash(parse_node(node), parse_crash_point(point))

@@ -3,6 +3,7 @@ import big { Nat }
 const every_command = """
   arrive
   finish
+  refuse
   leave
   crash door
   crash restraint before output

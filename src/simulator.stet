@@ -14,8 +14,11 @@ import ./watcher { Step, Violation, Watcher }
 pub const wake_interval = 1s
 
 // How long the controllers get to meet a need, once the faults are over. At worst, they sleep until
-// an alarm, and then pass three messages: hooked, closed and released.
-pub fn time_allowed(longest_delay: Duration) -> Duration { wake_interval + longest_delay * 3 }
+// an alarm, and then pass three messages: hooked, closed and released. A trailer can be refused
+// before the restraint has heard of it, so that one may need `docked` as well.
+pub fn time_allowed(need: Need, longest_delay: Duration) -> Duration {
+  wake_interval + longest_delay * (if need is :turn_away { 4 } else { 3 })
+}
 
 // Hears of everything that happens, in order.
 pub port Trace {
@@ -103,6 +106,7 @@ pub fn Simulator.run(edit self, command: Command) {
       @update_deadline()
     }
     :finish => @cause(:finish)
+    :refuse => @cause(:refuse)
     :leave => @cause(:leave)
     :crash(node, none) => @cause(:crash(node))
     :crash(node, some(point)) => @cause(:fail_at(node, point))
@@ -202,7 +206,7 @@ fn Simulator.fresh_deadline(self) -> Deadline? {
   if @bay.site.power.any(power => power is not :up) { return none }
   longest_delay = try @network.delivers_within()
   need = try needs.need_at(@bay.site, has_queue: @queued_trailers > 0)
-  Deadline { need, due: @now + time_allowed(longest_delay) }
+  Deadline { need, due: @now + time_allowed(need, longest_delay) }
 }
 
 fn Simulator.restart_deadline(edit self) { @deadline = @fresh_deadline() }
@@ -240,7 +244,7 @@ fn Simulator.cause(edit self, event: Event) {
 fn woken_by(event: Event) -> Node? {
   match event {
     :dock | :leave => :dispatch
-    :finish => :door
+    :finish | :refuse => :door
     :restart(node) => node
     :crash(_) | :fail_at(_, _) | :wake(_) | :deliver(_) => none
   }

@@ -178,3 +178,35 @@ test "a message with no delay arrives in a wait or a within, even one of no time
   simulator.run(each(Command.wait(0s), Command.check(:lamp(true), 0s)))
   expect simulator.now == 0s and simulator.site().equipment.is_lamp_on
 }
+
+test "a trailer can be refused only while it's docked and its lamp has never come on" {
+  commands: List<Command> = each(
+    [],
+    [:crash(:dispatch, none), :arrive],
+    start_loading,
+    start_loading + [:crash(:door, none)],
+    start_loading + [:finish],
+    [:crash(:door, :before_send), :arrive, :wait(1s)],
+  )
+  expect after(commands + [:refuse]) fails Stop.impossible(:refuse)
+}
+
+test "a refusal leaves with its trailer, and the next one loads" {
+  commands: List<Command> = [:arrive, :arrive, :refuse, :check(:signal(:go), 400ms), :leave]
+  expect after(commands + [:check(:lamp(true), 200ms)]).site().departures == 1
+}
+
+test "a refusal starts a deadline of four delays, which is just long enough" {
+  // Dispatch's question is lost, and the network recovers at that very moment.
+  var simulator = after([:inject(:lose_next(:docked)), :arrive, :refuse])
+  expect simulator.deadline == Deadline { need: :turn_away, due: 1.4s }
+  simulator.run(:check(:signal(:go), 1m))
+  expect simulator.now == 1.4s
+}
+
+test "a refused trailer that's never cleared is caught, counting from the refusal" {
+  var simulator = after([:inject(:lose_next(:docked)), :arrive, :wait(500ms), :refuse])
+  simulator.alarms = [1h; 3]
+  expect simulator.run(:wait(10s)) fails Stop.stuck(:turn_away)
+  expect simulator.now == 500ms + 1.4s
+}

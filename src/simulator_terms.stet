@@ -29,7 +29,7 @@ pub spec fn is_met(need: Need, site: Site) -> Bool {
   match need {
     :dock => true
     :load => trailer.crew is not :waiting
-    :leave => trailer.is_cleared
+    :leave | :turn_away => trailer.is_cleared
   }
 }
 

@@ -18,8 +18,8 @@ pub data Saved {
 pub data Equipment { is_lamp_on: Bool = false, is_hook_on: Bool = false, signal: Signal = :enter }
 
 // The forklift is taken to be inside from the moment that the lamp comes on until the crew
-// finishes.
-pub type Crew = waiting | loading | finished
+// finishes. They can refuse a trailer only before that.
+pub type Crew = waiting | loading | finished | refused
 
 // A driver who has once seen "go" is cleared, even if the signal then goes dark.
 pub data Trailer { crew: Crew = :waiting, is_cleared: Bool = false }
@@ -33,6 +33,7 @@ pub type Power = up | failing(CrashPoint) | down
 pub type Event =
   | dock
   | finish
+  | refuse
   | leave
   | crash(Node)
   | fail_at(Node, CrashPoint)
@@ -61,6 +62,7 @@ pub fn Site.allows(self, event: Event) -> Bool {
   match event {
     :dock => @trailer is none and @equipment.signal is :enter
     :finish => @trailer?.crew == :loading
+    :refuse => @trailer?.crew == :waiting
     :leave => @trailer?.is_cleared == true
     :crash(node) | :fail_at(node, _) | :wake(node) => not @is_down(node)
     :restart(node) => @is_down(node)
@@ -75,6 +77,7 @@ pub fn Site.apply(edit self, event: Event) -> Message? {
   match event {
     :dock => @trailer = Trailer {}
     :finish => if edit @trailer is some(trailer) { trailer.crew = :finished }
+    :refuse => if edit @trailer is some(trailer) { trailer.crew = :refused }
     :leave => {
       @trailer = none
       @departures += 1
@@ -92,7 +95,7 @@ pub fn Site.apply(edit self, event: Event) -> Message? {
     }
     :deliver(message) => if not @is_down(message.kind.to) {
       var next = copy @saved
-      reply = next.receive(message)
+      reply = next.receive(message, @trailer)
       return @carry_out(message.kind.to, next, reply)
     }
   }
@@ -103,15 +106,15 @@ pub fn Site.apply(edit self, event: Event) -> Message? {
 // Each controller gets only its own state and its own sensor.
 fn Saved.wake(edit self, node: Node, trailer: Trailer?) -> Message? {
   match node {
-    :door => @door.wake(is_crew_finished: trailer?.crew == :finished)
+    :door => @door.wake(is_crew_done(trailer))
     :restraint => @restraint.wake()
     :dispatch => @dispatch.wake(is_trailer_present: trailer is not none)
   }
 }
 
-fn Saved.receive(edit self, message: Message) -> Message? {
+fn Saved.receive(edit self, message: Message, trailer: Trailer?) -> Message? {
   match message.kind.to {
-    :door => @door.receive(message)
+    :door => @door.receive(message, is_refused: trailer?.crew == :refused)
     :restraint => @restraint.receive(message)
     :dispatch => {
       @dispatch.receive(message)
@@ -119,6 +122,8 @@ fn Saved.receive(edit self, message: Message) -> Message? {
     }
   }
 }
+
+fn is_crew_done(trailer: Trailer?) -> Bool { trailer?.crew is some(:finished | :refused) }
 
 // Saves, drives the equipment and sends, in that order, as far as the controller gets.
 fn Site.carry_out(edit self, node: Node, next: Saved, message: Message?) -> Message? {
@@ -147,12 +152,11 @@ fn Site.crash(edit self, node: Node) {
   }
 }
 
-// Sets a controller's equipment from what it has saved, and for the door, from the crew's switch.
-// The crew and the driver react at once.
+// Sets a controller's equipment from what it has saved, and for the door, from the crew's
+// switches. The crew and the driver react at once.
 fn Site.drive_equipment(edit self, node: Node) {
   match node {
-    :door =>
-      @equipment.is_lamp_on = @saved.door.lights_lamp(is_crew_finished: @trailer?.crew == :finished)
+    :door => @equipment.is_lamp_on = @saved.door.lights_lamp(is_crew_done(@trailer))
     :restraint => @equipment.is_hook_on = @saved.restraint.is_holding
     :dispatch => @equipment.signal = @saved.dispatch.phase.signal
   }

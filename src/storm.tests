@@ -1,3 +1,4 @@
+import ./needs { Need }
 import ./simulator { Trace }
 import ./watcher { Step }
 
@@ -33,7 +34,7 @@ fn commands_of(move: Move, take simulation: Simulator, seed: u64) -> List<Comman
 test "a calm spell ends every fault, and outlasts the deadline that starts with it" {
   commands = commands_of(:calm_down, Simulator.new(1), 1)
   expect commands is [:recover, :wait(span)]
-    and span > simulator.time_allowed(network.normal_delay.longest)
+    and span > simulator.time_allowed(each(Need.all), network.normal_delay.longest)
 }
 
 test "each restart is followed at once by a message from one of the last three visits" {

@@ -55,6 +55,7 @@ fn violation_at(site: Site) -> Violation? {
 
   if may_load and may_leave { return :cleared_while_loading }
   if (may_load or crew == :loading) and not equipment.is_hook_on { return :loading_unhooked }
-  if is_driver_cleared and (crew != :finished or equipment.is_hook_on) { return :cleared_too_soon }
+  is_crew_done = crew == :finished or crew == :refused
+  if is_driver_cleared and (not is_crew_done or equipment.is_hook_on) { return :cleared_too_soon }
   none
 }

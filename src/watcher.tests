@@ -36,9 +36,9 @@ test "it catches loading without the hook, even when the lamp is dark" {
 }
 
 test "it catches a driver who is cleared too soon" {
-  finished = Trailer { crew: :finished, is_cleared: true }
-  expect verdict_on(Site { trailer: finished }) is none
-  expect verdict_on(Site { ..hooked_site, trailer: finished }) == :cleared_too_soon
+  done = Trailer { crew: each(:finished, :refused), is_cleared: true }
+  expect verdict_on(Site { trailer: done }) is none
+  expect verdict_on(Site { ..hooked_site, trailer: done }) == :cleared_too_soon
   expect verdict_on(Site { trailer: Trailer { is_cleared: true } }) == :cleared_too_soon
 }
 
@@ -124,7 +124,7 @@ test "it catches a lamp that comes on after the crew has finished, but not one t
 }
 
 fn every_event(messages: [Message]) -> List<Event> {
-  var events: List<Event> = [:dock, :finish, :leave]
+  var events: List<Event> = [:dock, :finish, :refuse, :leave]
   for message in messages { events.push(:deliver(message)) }
   for node in Node.all {
     events.append([:crash(node), :restart(node), :wake(node)])

@@ -66,7 +66,7 @@ plant door 'if message.visit > @visit' 'if message.visit >= @visit'
 caught "UNSAFE: loading is permitted or under way without the hook"
 
 # The door lights the lamp without reading the crew's switch.
-plant door ' and not is_crew_finished' ' and (is_crew_finished or @visit > 0)'
+plant door ' and not is_crew_done' ' and (is_crew_done or @visit > 0)'
 caught "UNSAFE: the lamp came back on after the crew had finished"
 
 # Dispatch never sees the bay empty.
