@@ -235,6 +235,7 @@ spec fn is_still_true(message: Message, site: Site) -> Bool {
   match message.kind {
     :docked => visit <= site.saved.dispatch.visit
     :hooked => visit <= door.visit or (visit == restraint.visit and is_hook_on)
+    :jammed => visit <= restraint.visit
     :closed => visit < door.visit or (visit == door.visit and not door.permits_loading)
     :released => visit < restraint.visit
       or (visit == restraint.visit and not restraint.is_holding and not is_hook_on)

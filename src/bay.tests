@@ -15,7 +15,18 @@ test "the network can't invent a message" {
 }
 
 test "the last trailer's messages change nothing at any point of a visit, even after a restart" {
-  events: List<Event> = [:dock, :wake(:dispatch), :finish, :wake(:door), :leave, :wake(:dispatch)]
+  // The hook sticks at first, so that each visit sends every kind of message.
+  events: List<Event> = [
+    :jam,
+    :dock,
+    :wake(:dispatch),
+    :free,
+    :wake(:restraint),
+    :finish,
+    :wake(:door),
+    :leave,
+    :wake(:dispatch),
+  ]
   var bay = Bay.new()
   for event in events { bay.play(event) }
   for event in events[..each(0..=events.size)] { bay.play(event) }

@@ -11,6 +11,8 @@ pub type Command =
   | finish
   | refuse
   | leave
+  | jam
+  | free
   | crash(Node, CrashPoint?)
   | restart(Node)
   | replay(Message)  // A copy of a message that was once sent arrives now.
@@ -42,6 +44,8 @@ Command is Shown {
       :finish => "finish"
       :refuse => "refuse"
       :leave => "leave"
+      :jam => "jam hook"
+      :free => "free hook"
       :crash(node, none) => "crash {node}"
       :crash(node, some(point)) => "crash {node} {point.name.replace("_", " ")}"
       :restart(node) => "restart {node}"

@@ -9,8 +9,9 @@ pub data Door { visit: Visit = 0, permits_loading: Bool = false }
 
 // Handles a message, reading the crew's "refused" switch, and returns the one to send.
 pub fn Door.receive(edit self, message: Message, is_refused: Bool) -> Message? {
-  if message.kind is not :hooked or message.visit < @visit { return none }
+  if message.kind is not :hooked | :jammed or message.visit < @visit { return none }
   if message.visit > @visit {
+    if message.kind is :jammed and not is_refused { return none }
     @visit = message.visit
     @permits_loading = not is_refused
   }

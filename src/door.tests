@@ -13,7 +13,8 @@ test "the door permits loading from when the hook is on until the crew finishes"
 test "a repeated question is answered only when loading is over, and doesn't reopen the door" {
   permits_loading = each(true, false)
   var door = Door { visit: 2, permits_loading }
-  answer = door.receive(Message { kind: :hooked, visit: 2 }, is_refused: each(true, false))
+  answer =
+    door.receive(Message { kind: each(:hooked, :jammed), visit: 2 }, is_refused: each(true, false))
   expect answer == if permits_loading { none } else { Message { kind: :closed, visit: 2 } }
   expect door == Door { visit: 2, permits_loading }
 }
@@ -28,7 +29,13 @@ test "the door ignores an earlier visit" {
 
 test "the door closes a refused trailer's visit without permitting loading" {
   var door = Door { visit: 1 }
-  answer = door.receive(Message { kind: :hooked, visit: 2 }, is_refused: true)
+  answer = door.receive(Message { kind: each(:hooked, :jammed), visit: 2 }, is_refused: true)
   expect answer == Message { kind: :closed, visit: 2 }
   expect door == Door { visit: 2, permits_loading: false }
+}
+
+test "a jam doesn't open or close a visit that the crew hasn't refused" {
+  var door = Door { visit: 1 }
+  expect door.receive(Message { kind: :jammed, visit: 2 }, is_refused: false) is none
+  expect door == Door { visit: 1 }
 }

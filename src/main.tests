@@ -31,6 +31,7 @@ test "a scenario that goes wrong keeps its trace, names the line and exits with 
     ("arrive\nwait 1s\nleave", "line 3, at 1.000: no trailer is cleared to leave"),
     ("arrive\nfinish", "line 2, at 0.000: no crew is loading"),
     ("arrive\nrefuse\nrefuse", "line 3, at 0.000: no trailer is waiting to load"),
+    ("arrive\njam hook\njam hook", "line 3, at 0.000: the hook is already jammed"),
     ("arrive\nrestart door", "line 2, at 0.000: door isn't down"),
     ("arrive\ncrash door\ncrash door", "line 3, at 0.000: door is already down"),
     (
@@ -205,6 +206,283 @@ test "a door that restarts closes a visit that was refused while it was down" wi
       stdout: trace + "\n",
       stderr: "dock: line 7, at 0.500: no crew is loading\n",
     }
+  })
+}
+
+test "a hook that's jammed off keeps the lamp off until it's freed" with scenarios {
+  input = """
+    jam hook
+    lose next jammed
+    arrive
+    wait 1.5s
+    expect lamp off
+    free hook
+    expect lamp on within 100ms
+    replay jammed(1)
+    expect lamp on
+    """
+  trace = """
+         time  lamp  hook  signal
+        0.000  > jam hook
+        0.000  off   off   enter   the hook jams
+        0.000  > lose next jammed
+        0.000  > arrive
+        0.000  off   off   enter   trailer 1 docks
+        0.000  off   off   stop    dispatch wakes, saves visit 1 occupied, sends docked(1) [due 0.100]
+        0.000  > wait 1.5s
+        0.100  off   off   stop    restraint gets docked(1), saves visit 1 holding, sends jammed(1) [lost]
+        1.000  off   off   stop    restraint wakes, sends jammed(1) [due 1.100]
+        1.000  off   off   stop    dispatch wakes, sends docked(1) [due 1.100]
+        1.100  off   off   stop    door gets jammed(1), no change
+        1.100  off   off   stop    restraint gets docked(1), no change
+        1.500  > expect lamp off
+        1.500  > free hook
+        1.500  off   on    stop    the hook is freed
+        1.500  off   on    stop    restraint wakes, sends hooked(1) [due 1.600]
+        1.500  > expect lamp on within 100ms
+        1.600  on    on    stop    door gets hooked(1), saves visit 1 loading
+        1.600  > replay jammed(1)
+        1.600  on    on    stop    door gets jammed(1), no change
+        1.600  > expect lamp on
+    ok: every rule held
+    """
+  with_tool(() => {
+    expect run_command("run -", input: input) == CommandResult { stdout: trace + "\n" }
+  })
+}
+
+test "a hook that's jammed on keeps the trailer from being cleared until it's freed"
+    with scenarios {
+  input = """
+    arrive
+    wait 300ms
+    jam hook
+    finish
+    wait 1.2s
+    expect signal stop
+    free hook
+    expect hook off
+    expect signal go within 700ms
+    """
+  trace = """
+         time  lamp  hook  signal
+        0.000  > arrive
+        0.000  off   off   enter   trailer 1 docks
+        0.000  off   off   stop    dispatch wakes, saves visit 1 occupied, sends docked(1) [due 0.100]
+        0.000  > wait 300ms
+        0.100  off   on    stop    restraint gets docked(1), saves visit 1 holding, sends hooked(1) [due 0.200]
+        0.200  on    on    stop    door gets hooked(1), saves visit 1 loading
+        0.300  > jam hook
+        0.300  on    on    stop    the hook jams
+        0.300  > finish
+        0.300  on    on    stop    the crew finishes trailer 1
+        0.300  off   on    stop    door wakes, saves visit 1 closed, sends closed(1) [due 0.400]
+        0.300  > wait 1.2s
+        0.400  off   on    stop    restraint gets closed(1), saves visit 1 released, but the hook is jammed
+        1.000  off   on    stop    dispatch wakes, sends docked(1) [due 1.100]
+        1.100  off   on    stop    restraint gets docked(1), no change, but the hook is jammed
+        1.500  > expect signal stop
+        1.500  > free hook
+        1.500  off   off   stop    the hook is freed
+        1.500  > expect hook off
+        1.500  > expect signal go within 700ms
+        2.000  off   off   stop    dispatch wakes, sends docked(1) [due 2.100]
+        2.100  off   off   stop    restraint gets docked(1), no change, sends released(1) [due 2.200]
+        2.200  off   off   go      dispatch gets released(1), saves visit 1 cleared
+    ok: every rule held
+    """
+  with_tool(() => {
+    expect run_command("run -", input: input) == CommandResult { stdout: trace + "\n" }
+  })
+}
+
+test "a trailer is refused for a jam, and the next one loads" with scenarios {
+  input = """
+    jam hook
+    arrive
+    arrive
+    wait 500ms
+    refuse
+    expect signal go within 1s
+    free hook
+    expect hook off
+    leave
+    replay jammed(1)
+    expect lamp on within 200ms
+    """
+  trace = """
+         time  lamp  hook  signal
+        0.000  > jam hook
+        0.000  off   off   enter   the hook jams
+        0.000  > arrive
+        0.000  off   off   enter   trailer 1 docks
+        0.000  off   off   stop    dispatch wakes, saves visit 1 occupied, sends docked(1) [due 0.100]
+        0.000  > arrive
+        0.000  > wait 500ms
+        0.100  off   off   stop    restraint gets docked(1), saves visit 1 holding, sends jammed(1) [due 0.200]
+        0.200  off   off   stop    door gets jammed(1), no change
+        0.500  > refuse
+        0.500  off   off   stop    the crew refuses trailer 1
+        0.500  > expect signal go within 1s
+        1.000  off   off   stop    restraint wakes, sends jammed(1) [due 1.100]
+        1.000  off   off   stop    dispatch wakes, sends docked(1) [due 1.100]
+        1.100  off   off   stop    door gets jammed(1), saves visit 1 closed, sends closed(1) [due 1.200]
+        1.100  off   off   stop    restraint gets docked(1), no change
+        1.200  off   off   stop    restraint gets closed(1), saves visit 1 released, sends released(1) [due 1.300]
+        1.300  off   off   go      dispatch gets released(1), saves visit 1 cleared
+        1.300  > free hook
+        1.300  off   off   go      the hook is freed
+        1.300  > expect hook off
+        1.300  > leave
+        1.300  off   off   go      trailer 1 leaves
+        1.300  off   off   enter   dispatch wakes, saves visit 1 vacant
+        1.300  off   off   enter   trailer 2 docks
+        1.300  off   off   stop    dispatch wakes, saves visit 2 occupied, sends docked(2) [due 1.400]
+        1.300  > replay jammed(1)
+        1.300  off   off   stop    door gets jammed(1) from an earlier visit, no change, sends closed(1) [due 1.400]
+        1.300  > expect lamp on within 200ms
+        1.400  off   on    stop    restraint gets docked(2), saves visit 2 holding, sends hooked(2) [due 1.500]
+        1.400  off   on    stop    restraint gets closed(1) from an earlier visit, no change
+        1.500  on    on    stop    door gets hooked(2), saves visit 2 loading
+    ok: every rule held
+    """
+  with_tool(() => {
+    expect run_command("run -", input: input) == CommandResult { stdout: trace + "\n" }
+  })
+}
+
+test "a hook that's freed while the restraint is down moves at its restart, and recover frees one"
+    with scenarios {
+  input = """
+    jam hook
+    arrive
+    wait 300ms
+    crash restraint
+    free hook
+    expect hook off
+    restart restraint
+    wait 100ms
+    jam hook
+    crash dispatch
+    finish
+    wait 100ms
+    loss 100%
+    recover
+    expect signal go within 200ms
+    """
+  trace = """
+         time  lamp  hook  signal
+        0.000  > jam hook
+        0.000  off   off   enter   the hook jams
+        0.000  > arrive
+        0.000  off   off   enter   trailer 1 docks
+        0.000  off   off   stop    dispatch wakes, saves visit 1 occupied, sends docked(1) [due 0.100]
+        0.000  > wait 300ms
+        0.100  off   off   stop    restraint gets docked(1), saves visit 1 holding, sends jammed(1) [due 0.200]
+        0.200  off   off   stop    door gets jammed(1), no change
+        0.300  > crash restraint
+        0.300  off   off   stop    restraint crashes
+        0.300  > free hook
+        0.300  off   off   stop    the hook is freed
+        0.300  > expect hook off
+        0.300  > restart restraint
+        0.300  off   on    stop    restraint restarts with visit 1 holding
+        0.300  off   on    stop    restraint wakes, sends hooked(1) [due 0.400]
+        0.300  > wait 100ms
+        0.400  on    on    stop    door gets hooked(1), saves visit 1 loading
+        0.400  > jam hook
+        0.400  on    on    stop    the hook jams
+        0.400  > crash dispatch
+        0.400  on    on    dark    dispatch crashes
+        0.400  > finish
+        0.400  on    on    dark    the crew finishes trailer 1
+        0.400  off   on    dark    door wakes, saves visit 1 closed, sends closed(1) [due 0.500]
+        0.400  > wait 100ms
+        0.500  off   on    dark    restraint gets closed(1), saves visit 1 released, but the hook is jammed
+        0.500  > loss 100%
+        0.500  > recover
+        0.500  off   off   dark    the hook is freed
+        0.500  off   off   stop    dispatch restarts with visit 1 occupied
+        0.500  off   off   stop    dispatch wakes, sends docked(1) [due 0.600]
+        0.500  > expect signal go within 200ms
+        0.600  off   off   stop    restraint gets docked(1), no change, sends released(1) [due 0.700]
+        0.700  off   off   go      dispatch gets released(1), saves visit 1 cleared
+    ok: every rule held
+    """
+  with_tool(() => {
+    expect run_command("run -", input: input) == CommandResult { stdout: trace + "\n" }
+  })
+}
+
+test "it's too late to refuse once a freed hook has let the lamp come on" with scenarios {
+  input = """
+    jam hook
+    arrive
+    wait 10s
+    free hook
+    wait 100ms
+    refuse
+    """
+  trace = """
+         time  lamp  hook  signal
+        0.000  > jam hook
+        0.000  off   off   enter   the hook jams
+        0.000  > arrive
+        0.000  off   off   enter   trailer 1 docks
+        0.000  off   off   stop    dispatch wakes, saves visit 1 occupied, sends docked(1) [due 0.100]
+        0.000  > wait 10s
+        0.100  off   off   stop    restraint gets docked(1), saves visit 1 holding, sends jammed(1) [due 0.200]
+       10.000  > free hook
+       10.000  off   on    stop    the hook is freed
+       10.000  > wait 100ms
+       10.100  on    on    stop    door gets hooked(1), saves visit 1 loading
+       10.100  > refuse
+    """
+  with_tool(() => {
+    expect run_command("run - --brief", input: input) == CommandResult {
+      exit_code: 1,
+      stdout: trace + "\n",
+      stderr: "dock: line 6, at 10.100: no trailer is waiting to load\n",
+    }
+  })
+}
+
+test "a hook can't be freed twice" with scenarios {
+  input = """
+    jam hook
+    free hook
+    free hook
+    """
+  trace = """
+         time  lamp  hook  signal
+        0.000  > jam hook
+        0.000  off   off   enter   the hook jams
+        0.000  > free hook
+        0.000  off   off   enter   the hook is freed
+        0.000  > free hook
+    """
+  with_tool(() => {
+    expect run_command("run -", input: input) == CommandResult {
+      exit_code: 1,
+      stdout: trace + "\n",
+      stderr: "dock: line 3, at 0.000: the hook isn't jammed\n",
+    }
+  })
+}
+
+test "a line blames the jam only where the restraint would have sent released" with scenarios {
+  (commands, ending) = each(
+    (
+      "crash restraint before send\nfinish\nwait 100ms",
+      "saves visit 1 released, crashes before send",
+    ),
+    ("finish\nwait 100ms\nreplay closed(1)", "restraint gets closed(1), no change"),
+    ("finish\nreplay docked(1)", "restraint gets docked(1), no change"),
+    ("finish\nwait 100ms\nreplay docked(1)", "no change, but the hook is jammed"),
+  )
+  with_tool(() => {
+    outcome = run_command("run -", input: "arrive\nwait 300ms\njam hook\n{commands}")
+    expect outcome.stdout.ends_with("{ending}\nok: every rule held\n")
   })
 }
 

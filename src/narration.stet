@@ -40,6 +40,8 @@ fn what_happened(step: Step) -> Text? {
     :finish => "the crew finishes {trailer}"
     :refuse => "the crew refuses {trailer}"
     :leave => "{trailer} leaves"
+    :jam => "the hook jams"
+    :free => "the hook is freed"
     :crash(node) => "{node} crashes"
     :fail_at(_, _) => none
     :restart(node) => "{node} restarts with {state_of(node, step.after.saved)}"
@@ -54,7 +56,15 @@ fn delivery(message: Message, step: Step) -> Text {
   if step.before.is_down(node) { return "{node} is down, and misses {message}" }
   age = if step.delivers_old_message() { " from an earlier visit" } else { "" }
   effect = if step.after == step.before { ", no change" } else { reaction(node, step) }
-  "{node} gets {message}{age}{effect}"
+  hitch = if withholds_release(message, step) { ", but the hook is jammed" } else { "" }
+  "{node} gets {message}{age}{effect}{hitch}"
+}
+
+// The restraint's answer was `released`, and it didn't crash, but nothing went out.
+fn withholds_release(message: Message, step: Step) -> Bool {
+  if step.sent is not none or step.after.is_down(:restraint) { return false }
+  var restraint = copy step.before.saved.restraint
+  restraint.receive(message)?.kind == :released
 }
 
 fn reaction(node: Node, step: Step) -> Text {
@@ -91,6 +101,8 @@ fn why_impossible(event: Event) -> Text {
     :finish => "no crew is loading"
     :refuse => "no trailer is waiting to load"
     :leave => "no trailer is cleared to leave"
+    :jam => "the hook is already jammed"
+    :free => "the hook isn't jammed"
     :crash(node) | :fail_at(node, _) | :wake(node) => "{node} is already down"
     :restart(node) => "{node} isn't down"
     :deliver(message) => "{message} was never sent, so it can't be replayed"

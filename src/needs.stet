@@ -9,14 +9,16 @@ pub table Need | meaning: Str {
   turn_away    | "a refused trailer wasn't cleared to leave"
 }
 
-// Returns none while it's up to the crew or a driver to act.
+// Returns none while it's up to the crew or a driver to act, or a jammed hook is in the way.
 pub fn need_at(site: Site, has_queue: Bool) -> Need? {
   trailer = site.trailer else return if has_queue { :dock } else { none }
+  is_jammed_on = site.is_hook_jammed and site.equipment.is_hook_on
+  is_jammed_off = site.is_hook_jammed and not site.equipment.is_hook_on
   match trailer.crew {
-    :waiting => :load
+    :waiting => if is_jammed_off { none } else { :load }
     :loading => none
-    :finished => if trailer.is_cleared { none } else { :leave }
-    :refused => if trailer.is_cleared { none } else { :turn_away }
+    :finished => if trailer.is_cleared or is_jammed_on { none } else { :leave }
+    :refused => if trailer.is_cleared or is_jammed_on { none } else { :turn_away }
   }
 }
 

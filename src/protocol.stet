@@ -5,7 +5,7 @@
 //
 // `docked` and `hooked` are questions, which are repeated until `released` and `closed` answer
 // them. Each message states a fact about one visit that has already been saved, so it does no harm
-// if it comes late or twice.
+// if it comes late or twice. `jammed` takes the place of `hooked` while the hook is stuck off.
 
 pub type Node = door | restraint | dispatch
 
@@ -15,6 +15,7 @@ pub type Visit = Size
 pub table Kind | from: Node | to: Node {
   docked       | :dispatch  | :restraint  // A trailer is in the bay.
   hooked       | :restraint | :door       // The hook is on.
+  jammed       | :restraint | :door       // The hook should be on, but was off.
   closed       | :door      | :restraint  // Loading is over, and won't be permitted again.
   released     | :restraint | :dispatch   // The hook is off, and won't go on again.
 }

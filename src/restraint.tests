@@ -25,3 +25,10 @@ test "the restraint ignores an earlier visit" {
   expect restraint.receive(Message { kind: each(Kind.all), visit: 1 }) is none
   expect restraint == before
 }
+
+test confirm {
+  Message { kind: :hooked, visit: 2 }, true    => Message { kind: :hooked, visit: 2 }
+  Message { kind: :hooked, visit: 2 }, false   => Message { kind: :jammed, visit: 2 }
+  Message { kind: :released, visit: 2 }, true  => none
+  Message { kind: :released, visit: 2 }, false => Message { kind: :released, visit: 2 }
+}

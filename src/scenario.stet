@@ -17,7 +17,7 @@ pub table Problem | message: Str {
   command         | "this isn't a command, or it has the wrong words after it"
   node            | "expected door, restraint or dispatch"
   crash_point     | "expected before save, before output or before send"
-  kind            | "expected docked, hooked, closed or released"
+  kind            | "expected docked, hooked, jammed, closed or released"
   message_form    | "expected a message and its visit, such as closed(1)"
   percent         | "expected a percentage from 0% to 100%"
   duration        | "expected a time in whole milliseconds, such as 250ms, 1.5s or 2h"
@@ -71,6 +71,8 @@ fn parse_command(words: [Str]) -> Command {
     ["finish"] => :finish
     ["refuse"] => :refuse
     ["leave"] => :leave
+    ["jam", "hook"] => :jam
+    ["free", "hook"] => :free
     ["crash", node] => :crash(parse_node(node), none)
     ["crash", node, "before", point] => :crash(parse_node(node), parse_crash_point(point))
     ["restart", node] => :restart(parse_node(node))

@@ -5,6 +5,10 @@ const every_command = """
   finish
   refuse
   leave
+  jam hook
+  free hook
+  lose next jammed
+  replay jammed(3)
   crash door
   crash restraint before output
   restart dispatch
@@ -66,6 +70,8 @@ fn problem_in(line: Str) -> Problem? {
 test problem_in {
   "depart"                              => :command
   "arrive now"                          => :command
+  "jam door"                            => :command
+  "free"                                => :command
   "crash gate"                          => :node
   "crash door before lunch"             => :crash_point
   "lose next open"                      => :kind

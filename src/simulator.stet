@@ -108,6 +108,8 @@ pub fn Simulator.run(edit self, command: Command) {
     :finish => @cause(:finish)
     :refuse => @cause(:refuse)
     :leave => @cause(:leave)
+    :jam => @cause(:jam)
+    :free => @cause(:free)
     :crash(node, none) => @cause(:crash(node))
     :crash(node, some(point)) => @cause(:fail_at(node, point))
     :restart(node) => @cause(:restart(node))
@@ -145,6 +147,8 @@ fn Simulator.recover(edit self) {
   claim if (old self).is_sound() and succeeds { @is_sound() and @is_calm() }
 
   @network.recover()
+  if @bay.site.is_hook_jammed { @cause(:free) }
+
   for at, node in Node.all {
     invariant @network.delivers_within() == 100ms and @now == old @now
     invariant if (old self).is_sound() { @is_recovering() }
@@ -245,8 +249,9 @@ fn woken_by(event: Event) -> Node? {
   match event {
     :dock | :leave => :dispatch
     :finish | :refuse => :door
+    :free => :restraint
     :restart(node) => node
-    :crash(_) | :fail_at(_, _) | :wake(_) | :deliver(_) => none
+    :jam | :crash(_) | :fail_at(_, _) | :wake(_) | :deliver(_) => none
   }
 }
 
@@ -284,5 +289,5 @@ fn Simulator.step(edit self, event: Event) {
 
   Trace.step(@now, step, arrivals)
   if @watcher.inspect(step) is some(violation) { fail Stop.unsafe(violation) }
-  @update_deadline()
+  if event is :jam | :free | :refuse { @restart_deadline() } else { @update_deadline() }
 }

@@ -210,3 +210,44 @@ test "a refused trailer that's never cleared is caught, counting from the refusa
   expect simulator.run(:wait(10s)) fails Stop.stuck(:turn_away)
   expect simulator.now == 500ms + 1.4s
 }
+
+test "a jam excuses the controllers only while the hook is in the way" {
+  hook_on: List<Command> = [:arrive, :wait(100ms), :jam]
+  (commands, need): (List<Command>, Need?) = each(
+    ([:jam, :arrive], none),
+    ([:jam, :arrive, :refuse], :turn_away),
+    (hook_on, :load),
+    (hook_on + [:refuse], none),
+    (hook_on + [:wait(100ms), :finish], none),
+    (start_loading + [:finish, :wait(100ms), :jam], :leave),
+  )
+  var simulator = after(commands)
+  expect simulator.deadline?.need == need
+  simulator.run(:wait(1m))
+}
+
+test "a jam doesn't excuse an empty bay that lets nobody in" {
+  var simulator = after(start_loading + [:finish, :wait(1s), :jam])
+  _ = simulator.bay.apply(:leave)  // Dispatch sleeps through it.
+  simulator.alarms = [1h; 3]
+  simulator.run(:arrive)
+  expect simulator.run(:wait(10s)) fails Stop.stuck(:dock)
+}
+
+test "jamming or freeing starts the deadline again, even if the hook isn't in the way" {
+  var simulator = after([:arrive, :wait(120ms), :jam])
+  expect simulator.deadline == Deadline { need: :load, due: 120ms + 1.3s }
+  for command in [Command.wait(50ms), :free] { simulator.run(command) }
+  expect simulator.deadline == Deadline { need: :load, due: 170ms + 1.3s }
+}
+
+test "recover mends the network before it frees the hook, and then sees to the restraint" {
+  faults: List<Command> = [:inject(:loss(100)), :crash(:restraint, :before_output)]
+  var simulator = after([:jam, :arrive, :wait(500ms)] + faults + [:recover])
+  expect simulator.site().equipment.is_hook_on and simulator.site().power == [:up, :up, :up]
+
+  // The restraint asked once when the hook was freed, and again when it restarted.
+  hooked = Message { kind: :hooked, visit: 1 }
+  for _ in 0..2 { expect simulator.network.next_arrival(1h) == (600ms, hooked) }
+  expect simulator.network.next_arrival(1h) is none
+}

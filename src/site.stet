@@ -35,6 +35,8 @@ pub type Event =
   | finish
   | refuse
   | leave
+  | jam
+  | free
   | crash(Node)
   | fail_at(Node, CrashPoint)
   | restart(Node)
@@ -45,6 +47,7 @@ pub data Site {
   saved: Saved = Saved {},
   power: [Power; 3] = [:up, :up, :up],  // In the order of Node's cases.
   equipment: Equipment = Equipment {},
+  is_hook_jammed: Bool = false,  // The restraint can only sense where the hook is, and not this.
   trailer: Trailer? = none,
   departures: Size = 0,
 }
@@ -64,6 +67,8 @@ pub fn Site.allows(self, event: Event) -> Bool {
     :finish => @trailer?.crew == :loading
     :refuse => @trailer?.crew == :waiting
     :leave => @trailer?.is_cleared == true
+    :jam => not @is_hook_jammed
+    :free => @is_hook_jammed
     :crash(node) | :fail_at(node, _) | :wake(node) => not @is_down(node)
     :restart(node) => @is_down(node)
     :deliver(_) => true
@@ -81,6 +86,11 @@ pub fn Site.apply(edit self, event: Event) -> Message? {
     :leave => {
       @trailer = none
       @departures += 1
+    }
+    :jam => @is_hook_jammed = true
+    :free => {
+      @is_hook_jammed = false
+      if not @is_down(:restraint) { @drive_equipment(:restraint) }
     }
     :crash(node) => @crash(node)
     :fail_at(node, point) => @power[Int(node)] = :failing(point)
@@ -127,14 +137,15 @@ fn is_crew_done(trailer: Trailer?) -> Bool { trailer?.crew is some(:finished | :
 
 // Saves, drives the equipment and sends, in that order, as far as the controller gets.
 fn Site.carry_out(edit self, node: Node, next: Saved, message: Message?) -> Message? {
-  if next == @saved { return message }
+  if next != @saved {
+    if @crashes_at(node, :before_save) { return none }
+    @saved = next
+    if @crashes_at(node, :before_output) { return none }
+    @drive_equipment(node)
+    if @crashes_at(node, :before_send) { return none }
+  }
 
-  if @crashes_at(node, :before_save) { return none }
-  @saved = next
-  if @crashes_at(node, :before_output) { return none }
-  @drive_equipment(node)
-  if @crashes_at(node, :before_send) { return none }
-  message
+  if node is :restraint { restraint.confirm(try message, @equipment.is_hook_on) } else { message }
 }
 
 fn Site.crashes_at(edit self, node: Node, point: CrashPoint) -> Bool {
@@ -157,7 +168,7 @@ fn Site.crash(edit self, node: Node) {
 fn Site.drive_equipment(edit self, node: Node) {
   match node {
     :door => @equipment.is_lamp_on = @saved.door.lights_lamp(is_crew_done(@trailer))
-    :restraint => @equipment.is_hook_on = @saved.restraint.is_holding
+    :restraint => if not @is_hook_jammed { @equipment.is_hook_on = @saved.restraint.is_holding }
     :dispatch => @equipment.signal = @saved.dispatch.phase.signal
   }
 

@@ -17,6 +17,7 @@ table Move  | weight: F64 {
   restart   | 4.0
   replay    | 2.0
   disturb   | 3.0
+  jam       | 1.0
   calm_down | 0.6
 }
 
@@ -53,6 +54,7 @@ fn Storm.make_move(edit self, move: Move, edit simulation: Simulator) {
     }
     :replay => @replay(edit simulation, @pick(Kind.all))
     :disturb => simulation.run(:inject(@fault(node)))
+    :jam => simulation.run(if simulation.allows(:jam) { :jam } else { :free })
     :calm_down => {
       simulation.run(:recover)
       simulation.run(:wait(calm_spell))

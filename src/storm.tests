@@ -40,7 +40,11 @@ test "a calm spell ends every fault, and outlasts the deadline that starts with 
 test "each restart is followed at once by a message from one of the last three visits" {
   var simulation = Simulator.new(1)
   for visit in 1..=4 {
-    for command in [Command.arrive, :wait(1s), :finish, :wait(1s)] { simulation.run(command) }
+    // The hook sticks at first, so that each visit sends every kind of message.
+    for command in [Command.jam, :arrive, :wait(1s), :free, :wait(1s), :finish, :wait(1s)] {
+      simulation.run(command)
+    }
+
     if visit < 4 { simulation.run(:leave) }
   }
 
@@ -64,6 +68,8 @@ test "a long storm tries every fault on every controller" {
 
   var expected: List<Command> = [
     :recover,
+    :jam,
+    :free,
     :inject(:loss(50)),
     :inject(:loss(100)),
     :inject(:repeats(100)),

@@ -124,7 +124,7 @@ test "it catches a lamp that comes on after the crew has finished, but not one t
 }
 
 fn every_event(messages: [Message]) -> List<Event> {
-  var events: List<Event> = [:dock, :finish, :refuse, :leave]
+  var events: List<Event> = [:dock, :finish, :refuse, :leave, :jam, :free]
   for message in messages { events.push(:deliver(message)) }
   for node in Node.all {
     events.append([:crash(node), :restart(node), :wake(node)])
