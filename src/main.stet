@@ -23,13 +23,13 @@ data RunOptions {
 
 data RandomOptions {
   seed: u64 = 1,        // decides the scenario and the network's faults
-  trailers: Count = 3,  // how many trailers have to load and leave
+  trailers: Count = 3,  // how many trailers have to leave, loaded or refused
   brief: Bool,          // leave out the steps that change nothing
 }
 
 data SoakOptions {
   runs: Count = 1000,   // how many scenarios to play, with the seeds from 1 up
-  trailers: Count = 3,  // how many trailers have to load and leave in each
+  trailers: Count = 3,  // how many trailers have to leave in each, loaded or refused
 }
 
 type Count = Size where it >= 1

@@ -582,9 +582,12 @@ test "a soak's totals are those of the same runs' traces, and include every faul
   with_tool(() => {
     traces = [1, 2, 3, 4].map(seed => run_command("random --seed {seed}").stdout).join("")
     totals = run_command("soak --runs 4").stdout
+    refused = traces.count("the crew refuses")
     partway = traces.count(", crashes before")
     for (count, label) in [
-      (12, "trailers loaded and left"),
+      (12 - refused, "trailers loaded and left"),
+      (refused, "trailers refused and left"),
+      (traces.count("the hook jams"), "hook jams"),
       (traces.count(", sends "), "messages sent"),
       (traces.count("[lost]"), "  lost by the network"),
       (
@@ -598,5 +601,12 @@ test "a soak's totals are those of the same runs' traces, and include every faul
     }
 
     expect traces.contains("from an earlier visit") and totals.ends_with("ok: every rule held\n")
+  })
+}
+
+test "a soak's rows for refusals and jams follow the one for loaded trailers" with scenarios {
+  with_tool(() => {
+    labels = run_command("soak --runs 1").stdout.lines().map(line => line[15..])
+    expect labels[1..4] == ["trailers loaded and left", "trailers refused and left", "hook jams"]
   })
 }

@@ -18,6 +18,7 @@ table Move  | weight: F64 {
   replay    | 2.0
   disturb   | 3.0
   jam       | 1.0
+  refuse    | 0.4
   calm_down | 0.6
 }
 
@@ -55,6 +56,7 @@ fn Storm.make_move(edit self, move: Move, edit simulation: Simulator) {
     :replay => @replay(edit simulation, @pick(Kind.all))
     :disturb => simulation.run(:inject(@fault(node)))
     :jam => simulation.run(if simulation.allows(:jam) { :jam } else { :free })
+    :refuse => if simulation.allows(:refuse) { simulation.run(:refuse) }
     :calm_down => {
       simulation.run(:recover)
       simulation.run(:wait(calm_spell))

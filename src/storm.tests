@@ -1,5 +1,6 @@
 import ./needs { Need }
 import ./simulator { Trace }
+import ./site { Crew }
 import ./watcher { Step }
 
 type Unread {}
@@ -70,6 +71,7 @@ test "a long storm tries every fault on every controller" {
     :recover,
     :jam,
     :free,
+    :refuse,
     :inject(:loss(50)),
     :inject(:loss(100)),
     :inject(:repeats(100)),
@@ -97,4 +99,27 @@ test "a long storm tries every fault on every controller" {
 
   // Most trailers meet a calm spell, so a bay that's stuck is soon found out.
   expect commands.count(command => command is :recover) > 100
+}
+
+// Notes what the crew had done and whether the hook was on, whenever it's jammed during a visit.
+type JamLog { seen: Set<(Crew, Bool)> = Set() }
+
+JamLog is Trace {
+  fn command(self, _at: Duration, _command: Command) {}
+
+  fn step(edit self, _at: Duration, step: Step, _arrivals: [Duration]) {
+    site = step.after
+    if site.is_hook_jammed and site.trailer is some(trailer) and not trailer.is_cleared {
+      @seen.add((trailer.crew, site.equipment.is_hook_on))
+    }
+  }
+}
+
+test "a long storm jams the hook in both positions, at every stage of a visit" {
+  var simulation = Simulator.new(1), log = JamLog {}
+  with Trace = edit log { run(edit simulation, 1, trailers: 100) }
+
+  // A forklift is never inside with the hook off.
+  expected = Crew.all.flat_map(crew => [(crew, true), (crew, false)])
+  expect log.seen == Set.of(expected.filter(pair => pair != (:loading, false)))
 }

@@ -6,7 +6,9 @@ import ./watcher { Step }
 
 pub type Tally {
   steps: Size = 0,
-  departures: Size = 0,
+  loaded: Size = 0,
+  refused: Size = 0,
+  jams: Size = 0,
   sent: Size = 0,
   lost: Size = 0,
   repeated: Size = 0,
@@ -22,7 +24,11 @@ pub Tally is Trace {
 
   fn step(edit self, _at: Duration, step: Step, arrivals: [Duration]) {
     @steps += 1
-    if step.event is :leave { @departures += 1 }
+    if step.event is :leave {
+      if step.before.trailer?.crew == :refused { @refused += 1 } else { @loaded += 1 }
+    }
+
+    if step.event is :jam { @jams += 1 }
     if step.delivers_old_message() { @old += 1 }
 
     if step.sent is not none {
@@ -41,7 +47,9 @@ pub Tally is Trace {
 pub fn Tally.report(self) -> Text {
   rows = [
     (@steps, "steps checked"),
-    (@departures, "trailers loaded and left"),
+    (@loaded, "trailers loaded and left"),
+    (@refused, "trailers refused and left"),
+    (@jams, "hook jams"),
     (@sent, "messages sent"),
     (@lost, "  lost by the network"),
     (@repeated, "  repeated by the network"),

@@ -47,6 +47,9 @@ caught() {
   stops "$1" run found.dock --seed "$seed"
 }
 
+# scenario COMMAND... writes own.dock, for a verdict that isn't the first that a soak comes to.
+scenario() { printf '%s\n' "$@" > own.dock; }
+
 # Dispatch takes any visit's answer.
 plant dispatch ' and message.visit == @visit' ''
 caught "UNSAFE: the trailer is cleared to leave before it's loaded and off the hook"
@@ -55,7 +58,9 @@ stops "UNSAFE: departure is authorized while loading is permitted" \
 
 # The restraint takes any visit's confirmation.
 plant restraint ':closed if message.visit == @visit and' ':closed if'
-caught "UNSAFE: the hook came off before the door confirmed that loading is over"
+caught "UNSAFE: a message from an earlier visit changed something"
+scenario arrive arrive 'wait 1s' finish 'wait 1s' leave 'wait 100ms' 'replay closed(1)'
+stops "UNSAFE: the hook came off before the door confirmed that loading is over" run own.dock
 
 # The door answers an old question with news of the present visit.
 plant door ' or message.visit < @visit' ''
@@ -79,7 +84,10 @@ caught "STUCK: a docked trailer wasn't permitted to load in time, though the fau
 
 # The door doesn't repeat its answer.
 plant door 'if @permits_loading { none }' 'if @visit > 0 { none }'
-caught "STUCK: a finished trailer wasn't cleared to leave in time, though the faults had ended"
+caught "STUCK: a refused trailer wasn't cleared to leave in time, though the faults had ended"
+scenario arrive 'wait 1s' 'lose next closed' finish 'wait 2s'
+stops "STUCK: a finished trailer wasn't cleared to leave in time, though the faults had ended" \
+  run own.dock
 
 # This one is no bug: the door answers an old question with an old answer, as the rules allow.
 plant door 'or message.visit < @visit { return none }' '{ return none }
