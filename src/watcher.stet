@@ -13,6 +13,8 @@ pub table Violation     | meaning: Str {
   cleared_too_soon      | "the trailer is cleared to leave before it's loaded and off the hook"
   old_message_acted_on  | "a message from an earlier visit changed something"
   lamp_relit            | "the lamp came back on after the crew had finished"
+  lamp_on_when_refused  | "the lamp is on for a refused trailer"
+  cleared_unconfirmed   | "departure was authorized before the door had closed this visit"
 }
 
 // Remembers the last visit that the door was heard to close while that visit lasted.
@@ -38,6 +40,9 @@ pub fn Watcher.inspect(edit self, step: Step) -> Violation? {
 
   has_lit = step.after.equipment.is_lamp_on and not step.before.equipment.is_lamp_on
   if has_lit and step.before.trailer?.crew == :finished { return :lamp_relit }
+
+  has_cleared = may_leave(step.after) and not may_leave(step.before)
+  if has_cleared and @closed_visit != visit { return :cleared_unconfirmed }
   none
 }
 
@@ -51,11 +56,17 @@ fn violation_at(site: Site) -> Violation? {
   crew = site.trailer?.crew
   is_driver_cleared = site.trailer?.is_cleared == true
   may_load = equipment.is_lamp_on or site.saved.door.permits_loading
-  may_leave = equipment.signal is :go or site.saved.dispatch.phase is :cleared or is_driver_cleared
 
-  if may_load and may_leave { return :cleared_while_loading }
+  if may_load and may_leave(site) { return :cleared_while_loading }
   if (may_load or crew == :loading) and not equipment.is_hook_on { return :loading_unhooked }
   is_crew_done = crew == :finished or crew == :refused
   if is_driver_cleared and (not is_crew_done or equipment.is_hook_on) { return :cleared_too_soon }
+  if crew == :refused and equipment.is_lamp_on { return :lamp_on_when_refused }
   none
+}
+
+fn may_leave(site: Site) -> Bool {
+  site.equipment.signal is :go
+    or site.saved.dispatch.phase is :cleared
+    or site.trailer?.is_cleared == true
 }

@@ -119,8 +119,29 @@ test "it catches a lamp that comes on after the crew has finished, but not one t
   after.equipment.is_lamp_on = is_on
   var watcher = Watcher.new()
   verdict = watcher.inspect(Step { before, event: :restart(:door), after })
-  expect verdict
-    == if (crew, was_on, is_on) == (:finished, false, true) { :lamp_relit } else { none }
+  expect verdict == match (crew, was_on, is_on) {
+    (:finished, false, true) => :lamp_relit
+    (:refused, _, true) => :lamp_on_when_refused
+    else => none
+  }
+}
+
+test "it catches any kind of clearance that the door confirmed only for another trailer" {
+  visit = each(1, 2)
+  crew = each(Crew.finished, :refused)
+  before = Site { trailer: Trailer { crew }, departures: 1 }
+  var watcher = Watcher.new(), after = copy before
+  sent = Message { kind: :closed, visit }
+  expect watcher.inspect(Step { before, event: :wake(:door), after, sent }) is none
+
+  match each(0..3) {
+    0 => after.equipment.signal = :go
+    1 => after.saved.dispatch.phase = :cleared
+    else => after.trailer = Trailer { crew, is_cleared: true }
+  }
+
+  verdict = watcher.inspect(Step { before, event: :wake(:dispatch), after })
+  expect verdict == if visit == 2 { none } else { :cleared_unconfirmed }
 }
 
 fn every_event(messages: [Message]) -> List<Event> {

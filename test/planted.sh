@@ -74,6 +74,27 @@ caught "UNSAFE: loading is permitted or under way without the hook"
 plant door ' and not is_crew_done' ' and (is_crew_done or @visit > 0)'
 caught "UNSAFE: the lamp came back on after the crew had finished"
 
+# The door lights the lamp for a trailer that was refused while it was down.
+plant site 'lights_lamp(is_crew_done(@trailer))' 'lights_lamp(@trailer?.crew == :finished)'
+caught "UNSAFE: the lamp is on for a refused trailer"
+
+# The restraint says "hooked" of a hook that's jammed off.
+plant restraint 'kind: :jammed' 'kind: :hooked'
+caught "UNSAFE: loading is permitted or under way without the hook"
+
+# The restraint says "released" of a hook that's jammed on.
+plant restraint ':released if is_hook_on => none' ':released if is_hook_on => message'
+caught "UNSAFE: the trailer is cleared to leave before it's loaded and off the hook"
+
+# The restraint takes a jam for a release, without asking the door.
+plant restraint 'kind: :jammed' 'kind: :released'
+scenario 'jam hook' arrive refuse 'wait 1s'
+stops "UNSAFE: departure was authorized before the door had closed this visit" run own.dock
+
+# The door ignores "jammed", even for a refused trailer.
+plant door 'is not :hooked | :jammed' 'is not :hooked'
+caught "STUCK: a refused trailer wasn't cleared to leave in time, though the faults had ended"
+
 # Dispatch never sees the bay empty.
 plant dispatch '@phase is :cleared and not' '@phase is :occupied and not'
 caught "STUCK: a queued trailer wasn't let into the empty bay in time, though the faults had ended"
