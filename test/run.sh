@@ -42,3 +42,18 @@ finish
 wait 363d
 expect signal go
 END
+
+# The hook is jammed off for a week and then jammed on for another, and nobody is called stuck.
+"$PROGRAM" run - --brief > out <<END
+jam hook
+arrive
+wait 7d
+expect lamp off
+refuse
+free hook
+jam hook
+wait 7d
+expect signal stop
+free hook
+expect signal go within 1.4s
+END
