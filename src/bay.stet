@@ -1,6 +1,7 @@
 // A site, together with every message that has been sent there. The only limit on the network is
 // that it can't invent a message: any one that was ever sent may arrive at any time, any number of
-// times, or never. So the claims here cover every mix of losses, delays, repeats and crashes.
+// times, or never. So the claims here cover every mix of losses, delays, repeats and crashes,
+// with the hook jamming and being freed at any point.
 must only panic explicitly
 
 import ./leads
@@ -16,14 +17,22 @@ pub type Bay { pub readonly site: Site = Site {}, sent: Set<Message> = Set() }
   claim if @site.trailer is some(trailer) and trailer.crew is :loading {
     @site.equipment.is_hook_on and not trailer.is_cleared
   }
-  // A trailer that may leave has been loaded, and is off the hook.
+  // A trailer that may leave has been loaded or refused, and is off the hook.
   claim if @site.trailer is some(trailer) and trailer.is_cleared {
-    trailer.crew is :finished and not @site.equipment.is_hook_on
+    trailer.crew is :finished | :refused and not @site.equipment.is_hook_on
   }
   // The same goes for one whose clearance has been saved, but not yet shown to the driver.
   claim if @site.trailer is some(trailer) and is_departure_authorized(@site) {
-    trailer.crew is :finished and not @site.equipment.is_hook_on
+    trailer.crew is :finished | :refused and not @site.equipment.is_hook_on
   }
+  // The door has closed the visit of a trailer that's cleared in either way, and has said so.
+  claim if @site.trailer is not none and is_departure_authorized(@site) {
+    @site.saved.door.visit == @site.departures + 1
+      and not @site.saved.door.permits_loading
+      and @sent.has(Message { kind: :closed, visit: @site.saved.door.visit })
+  }
+  // The lamp is off for a trailer that has been refused, or still can be.
+  claim if @site.trailer?.crew is some(:waiting | :refused) { not @site.equipment.is_lamp_on }
   // The rest say why those hold after every event.
   claim controllers_agree(@site) and equipment_agrees(@site) and trailer_agrees(@site)
   claim every message in @sent { is_still_true(message, @site) }
@@ -40,6 +49,10 @@ pub fn Bay.allows(self, event: Event) -> Bool {
   // Any message that was ever sent may arrive, and a controller that's up may crash at any point.
   claim if event is :deliver(message) { result == @was_sent(message) }
   claim if event is :crash(node) | :fail_at(node, _) { result == not @site.is_down(node) }
+
+  // The hook may jam in any position, and the crew may refuse whatever is down or jammed.
+  claim if event is :jam { result == not @site.is_hook_jammed }
+  claim if event is :refuse { result == (@site.trailer?.crew == :waiting) }
 
   // A driver may pull away on a "go", and the next may dock on an "enter", whatever else is so.
   claim if event is :leave and @site.trailer is not none and @site.equipment.signal is :go {
@@ -65,6 +78,17 @@ pub fn Bay.apply(edit self, event: Event) -> Message? {
     (@site.trailer?.crew == :finished or event is :leave)
       and (old @site.equipment.is_lamp_on or not @site.equipment.is_lamp_on)
   }
+
+  // A trailer is refused just by the crew, and stays so until it has left.
+  claim (@site.trailer?.crew == :refused)
+    == (event is :refuse or (old @site.trailer?.crew == :refused and event is not :leave))
+
+  // A trailer whose lamp has been on never goes back to waiting, so it can't be refused.
+  claim if @site.trailer?.crew == :waiting { event is :dock or old @site.trailer?.crew == :waiting }
+
+  // A jammed hook stays where it is until it's freed.
+  claim @site.is_hook_jammed == (event is :jam or (old @site.is_hook_jammed and event is not :free))
+  claim if @site.is_hook_jammed { @site.equipment.is_hook_on == old @site.equipment.is_hook_on }
 
   // A message from the visit of a trailer that has left changes nothing, and any answer to it is
   // just as old.
@@ -143,7 +167,7 @@ spec fn has_same_memory(node: Node, before: Saved, after: Saved) -> Bool {
   }
 }
 
-// How many decisions have been saved. A whole visit takes seven.
+// How many decisions have been saved. A whole visit counts as seven.
 spec fn progress(site: Site) -> Int {
   saved = site.saved
   by_door = 2 * saved.door.visit - if saved.door.permits_loading { 1 } else { 0 }
@@ -176,9 +200,9 @@ spec fn controllers_agree(site: Site) -> Bool {
     and (dispatch.phase is :occupied or is_restraint_done)
 }
 
-// Equipment shows what its controller saved, unless that's down. A crash can leave the hook behind,
-// but then no other controller has heard of the change. The lamp may be off as soon as the crew has
-// finished, before the door has saved that.
+// Equipment shows what its controller saved, unless that's down. A crash or a jam can leave the
+// hook behind, but then no other controller has heard that it moved. The lamp may be off as soon as
+// the crew has finished or refused, before the door has saved that.
 spec fn equipment_agrees(site: Site) -> Bool {
   saved = site.saved
   equipment = site.equipment
@@ -189,11 +213,13 @@ spec fn equipment_agrees(site: Site) -> Bool {
   (if equipment.is_lamp_on {
     is_door_open
   } else {
-    not is_door_open or site.trailer?.crew == :finished
+    not is_door_open or site.trailer?.crew is some(:finished | :refused)
   })
     and equipment.signal
       == (if site.is_down(:dispatch) { :dark } else { saved.dispatch.phase.signal })
-    and (site.is_down(:restraint) or equipment.is_hook_on == saved.restraint.is_holding)
+    and (site.is_down(:restraint)
+      or site.is_hook_jammed
+      or equipment.is_hook_on == saved.restraint.is_holding)
     and (equipment.is_hook_on or not saved.door.permits_loading)
     and (is_restraint_engaged or not equipment.is_hook_on)
 }
@@ -205,15 +231,17 @@ spec fn trailer_agrees(site: Site) -> Bool {
   trailer =
     site.trailer else return dispatch.phase is not :occupied and dispatch.visit == site.departures
   if dispatch.phase is :vacant {
-    return dispatch.visit == site.departures and trailer.crew is :waiting and not trailer.is_cleared
+    return dispatch.visit == site.departures
+      and trailer.crew is :waiting | :refused
+      and not trailer.is_cleared
   }
 
   crew_agrees = if door.visit < dispatch.visit {
-    trailer.crew is :waiting
+    trailer.crew is :waiting | :refused
   } else if door.permits_loading {
     trailer.crew is not :waiting or site.is_down(:door)
   } else {
-    trailer.crew is :finished
+    trailer.crew is :finished | :refused
   }
 
   dispatch.visit == site.departures + 1

@@ -14,13 +14,20 @@ pub type Turn = wake(Node) | deliver(Message)
 // Brings every controller back, plays the turns, and returns how many whole rounds they made. A
 // round lasts until each controller has woken, and each message that was sent in the round before
 // has arrived. It may hold any number of other turns, so any recovered network keeps making rounds.
+// A jammed hook is left as it is.
 pub fn recover(edit bay: Bay, turns: [Turn]) -> Int {
-  // A finished trailer gets to leave.
-  claim if result >= 4 and old bay.site.trailer?.crew == :finished { bay.allows(:leave) }
+  // A finished or refused trailer gets to leave, unless the hook is jammed on.
+  claim if result >= 4 and old bay.site.trailer?.crew == :finished {
+    bay.allows(:leave) or leads.is_jammed_on(old bay.site)
+  }
 
-  // A trailer that hasn't finished gets to load.
-  claim if result >= 4 and old bay.site.trailer is some(trailer) and trailer.crew is not :finished {
-    bay.site.equipment.is_lamp_on
+  claim if result >= 5 and old bay.site.trailer?.crew == :refused {
+    bay.allows(:leave) or leads.is_jammed_on(old bay.site)
+  }
+
+  // Any other trailer gets to load, unless the hook is jammed off.
+  claim if result >= 4 and old bay.site.trailer?.crew is some(:waiting | :loading) {
+    bay.site.equipment.is_lamp_on or leads.is_jammed_off(old bay.site)
   }
 
   // An empty bay lets the next trailer in.
@@ -35,8 +42,12 @@ pub fn recover(edit bay: Bay, turns: [Turn]) -> Int {
     invariant leads.is_running(bay.site)
     invariant (bay.site.trailer is none) == (old bay.site.trailer is none)
     invariant (bay.site.trailer?.crew == :finished) == (old bay.site.trailer?.crew == :finished)
+    invariant (bay.site.trailer?.crew == :refused) == (old bay.site.trailer?.crew == :refused)
+    invariant leads.is_jammed_on(bay.site) == leads.is_jammed_on(old bay.site)
+    invariant leads.is_jammed_off(bay.site) == leads.is_jammed_off(old bay.site)
     invariant if leads.is_owed(bay.site) {
-      has_lead(this_round, bay.site, 3 - rounds) or has_lead(next_round, bay.site, 2 - rounds)
+      has_lead(this_round, bay.site, leads.longest_chain(bay.site) - rounds)
+        or has_lead(next_round, bay.site, leads.longest_chain(bay.site) - 1 - rounds)
     }
 
     event: Event = match turn {

@@ -44,3 +44,17 @@ test "a round waits for every controller, and for the messages of the round befo
   _ = bay.apply(:dock)
   expect recover(edit bay, turns) == rounds
 }
+
+test "recovery clears a refused trailer with the hook jammed off, but not jammed on" {
+  is_hook_on = each(true, false)
+  var bay = Bay.new()
+  _ = bay.apply(:dock)
+  if is_hook_on {
+    _ = recover(edit bay, [:wake(:dispatch), :deliver(Message { kind: :docked, visit: 1 })])
+  }
+
+  for event in [Event.jam, :refuse] { _ = bay.apply(event) }
+
+  expect recover(edit bay, List.filled(5, round()).join([])) >= 5
+  expect bay.allows(:leave) == not is_hook_on
+}

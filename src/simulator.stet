@@ -64,7 +64,10 @@ pub fn Simulator.run(edit self, command: Command) {
 
   // `recover` ends every fault.
   claim if (old self).is_sound() and succeeds and command is :recover {
-    @is_calm() and @micros_allowed() == 1_300_000
+    @is_calm()
+      and not @bay.site.is_hook_jammed
+      and @micros_allowed()
+        == if @bay.site.trailer?.crew == :refused { 1_400_000 } else { 1_300_000 }
   }
 
   // Once the faults are over, no trailer waits longer than is allowed to dock, load or be cleared.
@@ -145,13 +148,18 @@ fn Simulator.recover(edit self) {
   claim if succeeds { Simulator.step never failed }
   claim never fails Stop.stuck(_)
   claim if (old self).is_sound() and succeeds { @is_sound() and @is_calm() }
+  claim if succeeds {
+    @network.delivers_within() == 100ms and not @bay.site.is_hook_jammed
+  }
 
   @network.recover()
+  @restart_deadline()
   if @bay.site.is_hook_jammed { @cause(:free) }
 
   for at, node in Node.all {
     invariant @network.delivers_within() == 100ms and @now == old @now
     invariant if (old self).is_sound() { @is_recovering() }
+    invariant not @bay.site.is_hook_jammed
     invariant every other in Node.all[..at] { @bay.site.power_of(other) is not :failing(_) }
 
     if @bay.site.power_of(node) is :failing(_) { @cause(:crash(node)) }
@@ -160,6 +168,7 @@ fn Simulator.recover(edit self) {
   for at, node in Node.all {
     invariant @network.delivers_within() == 100ms and @now == old @now
     invariant if (old self).is_sound() { @is_recovering() }
+    invariant not @bay.site.is_hook_jammed
     invariant every other: Node { @bay.site.power_of(other) is not :failing(_) }
     invariant every other in Node.all[..at] { not @bay.site.is_down(other) }
 
@@ -232,6 +241,10 @@ fn Simulator.cause(edit self, event: Event) {
 
   claim every node: Node {
     if succeeds { has_due_power(node, old @bay.site, event, @bay.site) }
+  }
+
+  claim if succeeds and event is not :jam {
+    @bay.site.is_hook_jammed == (old @bay.site.is_hook_jammed and event is not :free)
   }
 
   claim if (old self).is_on_course(event) and succeeds { @is_sound() }

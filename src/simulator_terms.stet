@@ -21,22 +21,29 @@ pub spec fn Simulator.need_due(self) -> Need? {
   next_need(@bay.site)
 }
 
-// One second, and three of the longest delays.
-pub spec fn Simulator.micros_allowed(self) -> Int { 1_000_000 + 3 * @longest_micros() }
+// One second, and three of the longest delays, or four for a refused trailer.
+pub spec fn Simulator.micros_allowed(self) -> Int {
+  if @bay.site.trailer?.crew == :refused { return 1_000_000 + 4 * @longest_micros() }
+  1_000_000 + 3 * @longest_micros()
+}
 
 pub spec fn is_met(need: Need, site: Site) -> Bool {
   trailer = site.trailer else return false
   match need {
     :dock => true
-    :load => trailer.crew is not :waiting
+    :load => trailer.crew is :loading | :finished
     :leave | :turn_away => trailer.is_cleared
   }
 }
 
+// A jam is an excuse only while the hook is off for a trailer that waits to load, or on for one
+// that waits to leave.
 spec fn next_need(site: Site) -> Need? {
   trailer = site.trailer else return :dock
-  if trailer.crew is :waiting { return :load }
-  if trailer.crew is :finished and not trailer.is_cleared { :leave } else { none }
+  if trailer.crew is :waiting and not leads.is_jammed_off(site) { return :load }
+  if trailer.is_cleared or leads.is_jammed_on(site) { return none }
+  if trailer.crew is :refused { return :turn_away }
+  if trailer.crew is :finished { :leave } else { none }
 }
 
 spec fn Simulator.longest_micros(self) -> Int { (@network.delivers_within() else 0s).micros() }
@@ -76,6 +83,7 @@ spec fn Simulator.has_lead_in_time(self, due: Int, imminent: Event?) -> Bool {
   @is_in_time(leads.first_lead(@bay.site), due, imminent)
     or @is_in_time(:deliver(Message { kind: :docked, visit }), due, imminent)
     or @is_in_time(:deliver(Message { kind: :hooked, visit }), due, imminent)
+    or @is_in_time(:deliver(Message { kind: :jammed, visit }), due, imminent)
     or @is_in_time(:deliver(Message { kind: :closed, visit }), due, imminent)
     or @is_in_time(:deliver(Message { kind: :released, visit }), due, imminent)
 }
