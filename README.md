@@ -3,7 +3,8 @@
 Three controllers keep a truck from pulling away with a forklift inside. The **door** permits loading
 with a lamp, the **restraint** hooks the trailer to the dock, and **dispatch** signals the driver to
 `enter`, `stop` or `go`. This project has the rules that each one follows, and `dock`, a command that
-runs them on a simulated network that loses, delays and repeats messages while controllers crash.
+runs them on a simulated network that loses, delays and repeats messages while controllers crash
+and the hook jams.
 
     stet build -o tmp/dock
     tmp/dock run scenarios/one-visit.dock     # play a scenario (- reads standard input)
@@ -44,8 +45,13 @@ bad input, and 101 if the output couldn't be written.
 - Dispatch gives each visit the next number, n, and every message carries it. Each controller saves
   the latest visit that it knows of and how far that has got, and ignores earlier ones.
 - A controller saves, then moves its equipment, and only then sends. It remembers nothing unsaved.
-- The door reads the crew's switch before it lights the lamp, since they may finish while it's down.
-- `docked` and `hooked` are repeated every second until they're answered. Nothing ever times out.
+- The restraint senses the hook before it sends. While the hook is off, `jammed(n)` takes the place of
+  `hooked(n)`. While it's on, `released(n)` isn't sent, and the line ends ", but the hook is jammed".
+- If the crew has refused the trailer, the door answers `hooked(n)` or `jammed(n)` by closing the visit
+  without loading. That's the way out for a trailer that can't be hooked.
+- The door reads the crew's switches before it lights the lamp, since they may finish or refuse while
+  it's down.
+- `docked`, `hooked` and `jammed` are repeated every second until they're answered. Nothing ever times out.
 
 The rules are in src/door.stet, src/restraint.stet and src/dispatch.stet. NOTES.md says what's assumed
 about the equipment.
@@ -65,6 +71,8 @@ slow/busy-year.sh.
 |-|-|
 | `arrive` | A trailer joins the queue, and docks when the signal says `enter`. |
 | `finish`, `leave` | The crew finishes loading. A cleared driver pulls away. |
+| `refuse` | The crew refuses a docked trailer whose lamp has never come on. |
+| `jam hook`, `free hook` | The hook sticks where it is, on or off. Once freed, it moves to match what the restraint saved, as soon as that's up. |
 | `wait 1.5s` | Time passes. Other units include `ms`, `m`, `h` and `d`. |
 | `crash door`, `restart door` | The controller goes down, or comes back with what it saved. |
 | `crash door before save` | It crashes partway through its next decision. Also `before output` and `before send`. |
@@ -73,9 +81,11 @@ slow/busy-year.sh.
 | `lose next closed` | The next message of that kind is lost. |
 | `disconnect door`, `reconnect door` | Every message that's sent to or from it is lost, until it's reconnected. Those already on their way still arrive. |
 | `replay closed(1)` | A copy of a message that was once sent arrives now. |
-| `recover` | Every fault ends, and every controller is brought back. |
+| `recover` | The network is mended, a jammed hook is freed, and every controller is brought back. |
 | `expect hook on` | The run fails unless that's so already. Also `lamp off`, `signal go`, `door down` and the like. |
 | `expect signal go within 5s` | Time passes until that's so, and the run fails if it takes longer. |
+
+Random runs try all of these faults, and refuse some trailers. `--trailers` counts those too.
 
 To turn a random run into a scenario that you can edit, keep its commands:
 
@@ -88,31 +98,36 @@ The proofs are about the code that the simulator runs. They take its model of th
 and drivers (src/site.stet) as given, and say nothing about a run that panics or never ends.
 
 **Safety** (src/bay.stet) holds for any number of trailers, whatever is lost, delayed or repeated,
-and whenever the controllers crash.
+whenever the controllers crash, and however the hook jams.
 
 - Departure is never authorized while loading is permitted.
-- The hook is on whenever loading is permitted or a forklift is inside. It comes off only after the
-  door has confirmed that this trailer's loading is over.
-- A trailer that's cleared to leave has been loaded, and is off the hook.
+- The hook is really on whenever loading is permitted or a forklift is inside. It comes off only after
+  the door has confirmed that this trailer's loading is over.
+- A trailer that's cleared to leave has been loaded or refused, is really off the hook, and has had its
+  visit closed by the door.
 - A message from the visit of a trailer that has left changes nothing, even just after a restart. It
   may get an answer, but only about that same visit.
 - Once the crew has finished a trailer, a lamp that's off stays off until that trailer has left.
+- The lamp is never on for a refused trailer, before or after the refusal, which lasts until it leaves.
 - The model doesn't dodge those rules. Any message that was ever sent may arrive at any time, any
-  controller that's up may crash, and a driver may always pull away on a "go". Only the controller
-  that woke or got a message saves or sends anything.
+  controller that's up may crash, and a driver may always pull away on a "go". The hook may jam at any
+  time, and then stays where it is until it's freed. Only the controller that woke or got a message
+  saves or sends anything.
 
-**Recovery** holds from any state that those faults can leave.
+**Recovery** holds from any state that those faults can leave. A jam is an excuse only while the hook is
+off and the trailer waits to load, or is on and the trailer waits to leave.
 
 - In any order (src/recovery.stet). Bring the controllers back, and let them wake and messages arrive
   in any order, with late and repeated ones among them. Call it a round once each controller has
   woken, and the messages sent in the round before have arrived. After four rounds, a finished trailer
-  may leave, an unfinished one may load, and an empty bay lets the next one in. The code that counts
-  the rounds is only tested.
+  may leave, an unfinished one may load, and an empty bay lets the next one in. After five, a refused
+  one may leave. The code that counts the rounds is only tested.
 - In time (src/simulator.stet). While no controller is down or set to crash, and no message can be
   lost, a trailer waits no more than one second plus three of the longest delays to dock in an empty
-  bay, load or be cleared. A change to the network starts that time again, and `recover` makes it
-  1.3s. So no scenario and no seed ends with `STUCK`. That a run doesn't stop for some other reason
-  first is only tested.
+  bay, load or be cleared. A refused one gets four delays. A change to the network, a jam, a freeing or
+  a refusal starts that time again, and `recover` makes it 1.3s, or 1.4s for a refused trailer. So no
+  scenario and no seed ends with `STUCK`. That a run doesn't stop for some other reason first is only
+  tested.
 
 **Limits** (src/scenario.stet). In a scenario that's accepted, the times that were read for `wait` and
 `within` add up to a year at most, and no delay is longer than a day. That a scenario within those
@@ -130,7 +145,7 @@ size.
 
 Two checks run all the time, for whoever changes a controller and hasn't yet proved it.
 
-- A separate watcher checks the first five safety rules after every step, and stops the run with
+- A separate watcher checks the first six safety rules after every step, and stops the run with
   `UNSAFE`. One test takes it through every state that two visits can reach.
 - A trailer that waits longer than the time above stops the run with `STUCK`.
 
@@ -139,5 +154,5 @@ bug at a time, and expects `soak`, `random` and `run` to report it. It also expe
 to pass.
 
 Also only tested: the model of the equipment and of crashes partway through a step, the yard's queue,
-how each network fault takes effect, the faults that a random scenario tries, what an `expect` looks
-at, reading scenarios, and all that's printed.
+how each network fault takes effect, when `jammed` is sent, the order of `recover`'s steps, the faults
+that a random scenario tries, what an `expect` looks at, reading scenarios, and all that's printed.
