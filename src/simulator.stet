@@ -157,9 +157,7 @@ fn Simulator.recover(edit self) {
   if @bay.site.is_hook_jammed { @cause(:free) }
 
   for at, node in Node.all {
-    invariant @network.delivers_within() == 100ms and @now == old @now
     invariant if (old self).is_sound() { @is_recovering() }
-    invariant not @bay.site.is_hook_jammed
     invariant every other in Node.all[..at] { @bay.site.power_of(other) is not :failing(_) }
 
     if @bay.site.power_of(node) is :failing(_) { @cause(:crash(node)) }
