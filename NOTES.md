@@ -1,7 +1,11 @@
 # Notes
 
 ## Open questions about the spec
-None.
+- Should `wind hook off` work before the door has confirmed that loading is over? Its ticket lets it
+  move any hook that's jammed on, even with a forklift inside, but SPEC.md and rule 2 say that the hook
+  stays on until then. The rule is kept: until the door has sent `closed` for this trailer, the command
+  stops the run with exit code 1 and "the door hasn't confirmed that loading is over". So the crank is
+  no way round a door that's down before it has confirmed.
 
 ## Rules that must always hold
 1. Departure is never authorized while loading is permitted.
@@ -17,6 +21,9 @@ None.
 7. The lamp never comes on for a refused trailer, whatever crashes or arrives.
 8. The program says "ok" only of a scenario that has a command, and that it played with exactly the
    times written.
+9. A hook that has been wound off stays off until it's freed, whatever crashes or arrives.
+10. Once its hook has been wound off, and the network and the controllers are working, a finished or
+    refused trailer gets to leave without waiting for a repair.
 
 ## Other rules that a user would notice
 - A crashed door's lamp and a crashed dispatch's signal go dark, and the hook stays where it is.
@@ -31,6 +38,11 @@ None.
 - The hook can jam or be freed at any time, even in an empty bay or while the restraint is down. Once
   it's freed, it moves to match what's saved, and the restraint wakes. If that's down, both wait for
   its restart. Moving a freed hook isn't a decision, so it doesn't set off a `crash restraint before`.
+- The crank works once the door has sent `closed` for this trailer, even if that was lost or the
+  restraint is down. It isn't enough that the crew is done, or that the door saved and then crashed.
+- Winding wakes no controller and moves no alarm. A `released` that was held back goes out in answer to
+  the next `docked`. A restraint that hasn't yet heard `closed` asks with `jammed`, and puts the hook
+  back on if it's freed before the answer comes.
 - A line ends ", but the hook is jammed" just where the restraint would have sent `released`. One that
   crashes partway wouldn't have, so its line ends with the crash.
 - The crew starts loading the moment that the lamp comes on, and can finish while the door is down. A
@@ -45,8 +57,8 @@ None.
 - `replay` delivers at once, even to a disconnected controller, but not to one that's down.
 - `recover` mends the network, frees a jammed hook, crashes any controller that's still set to crash,
   and then restarts those that are down.
-- Any change to the network's faults starts the deadline again, and so does a jam, a freeing or a
-  refusal.
+- Any change to the network's faults starts the deadline again, and so does a jam, a freeing, a
+  winding or a refusal.
 - A jam stops the deadline only while the hook is off and the trailer waits to load, or is on and the
   trailer waits to leave. A refused trailer has one second plus four of the longest delays to be cleared.
 - `--trailers` counts refused trailers too. A soak totals the loaded and the refused apart.
