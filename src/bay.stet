@@ -1,7 +1,7 @@
 // A site, together with every message that has been sent there. The only limit on the network is
 // that it can't invent a message: any one that was ever sent may arrive at any time, any number of
 // times, or never. So the claims here cover every mix of losses, delays, repeats and crashes,
-// with the hook jamming and being freed at any point.
+// with the hook jamming and being freed at any point, or wound off once loading is over.
 must only panic explicitly
 
 import ./leads
@@ -61,7 +61,13 @@ pub fn Bay.allows(self, event: Event) -> Bool {
 
   claim if event is :dock and @site.trailer is none and @site.equipment.signal is :enter { result }
 
-  if event is :deliver(message) { @was_sent(message) } else { @site.allows(event) }
+  match event {
+    :deliver(message) => @was_sent(message)
+    // Even by hand, the hook may not come off until the door has confirmed that loading is over.
+    :wind =>
+      @site.allows(event) and @was_sent(Message { kind: :closed, visit: @site.trailer_number() })
+    else => @site.allows(event)
+  }
 }
 
 // Returns the message that the event caused a controller to send.

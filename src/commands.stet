@@ -13,6 +13,7 @@ pub type Command =
   | leave
   | jam
   | free
+  | wind
   | crash(Node, CrashPoint?)
   | restart(Node)
   | replay(Message)  // A copy of a message that was once sent arrives now.
@@ -46,6 +47,7 @@ Command is Shown {
       :leave => "leave"
       :jam => "jam hook"
       :free => "free hook"
+      :wind => "wind hook off"
       :crash(node, none) => "crash {node}"
       :crash(node, some(point)) => "crash {node} {point.name.replace("_", " ")}"
       :restart(node) => "restart {node}"

@@ -129,7 +129,8 @@ fn report_all_clear() -> u8 {
 }
 
 fn report_stop(place: Str, simulator: Simulator, stop: Stop) -> u8 {
-  complain(run_failed, "{place}, at {narration.seconds(simulator.now)}: {narration.explain(stop)}")
+  reason = narration.explain(stop, simulator.site())
+  complain(run_failed, "{place}, at {narration.seconds(simulator.now)}: {reason}")
 }
 
 fn complain(exit_code: u8, message: Str) -> u8 {

@@ -2,7 +2,7 @@
 import ./commands { Command, on_or_off }
 import ./protocol { Message, Node }
 import ./simulator { Stop }
-import ./site { Event, Saved }
+import ./site { Event, Saved, Site }
 import ./watcher { Step }
 
 pub const heading = "     time  lamp  hook  signal"
@@ -22,11 +22,12 @@ pub fn step_line(at: Duration, step: Step, arrivals: [Duration]) -> Text? {
   "{seconds(at).pad_start(9)}  {lamp}  {hook}  {equipment.signal.name.pad_end(6)}  {story}"
 }
 
-pub fn explain(stop: Stop) -> Text {
+// Takes the site as it was when the run stopped.
+pub fn explain(stop: Stop, site: Site) -> Text {
   match stop {
     :unsafe(violation) => "UNSAFE: {violation.meaning}"
     :stuck(need) => "STUCK: {need.meaning} in time, though the faults had ended"
-    :impossible(event) => why_impossible(event)
+    :impossible(event) => why_impossible(event, site)
     :unmet(condition) => "expected {condition}"
   }
 }
@@ -42,6 +43,7 @@ fn what_happened(step: Step) -> Text? {
     :leave => "{trailer} leaves"
     :jam => "the hook jams"
     :free => "the hook is freed"
+    :wind => "the hook is wound off by hand"
     :crash(node) => "{node} crashes"
     :fail_at(_, _) => none
     :restart(node) => "{node} restarts with {state_of(node, step.after.saved)}"
@@ -95,7 +97,7 @@ fn fate(arrivals: [Duration]) -> Text {
   if arrivals.is_empty() { "lost" } else { "due {arrivals.map(due => seconds(due)).join(" and ")}" }
 }
 
-fn why_impossible(event: Event) -> Text {
+fn why_impossible(event: Event, site: Site) -> Text {
   match event {
     :dock => "the bay isn't free"
     :finish => "no crew is loading"
@@ -103,6 +105,9 @@ fn why_impossible(event: Event) -> Text {
     :leave => "no trailer is cleared to leave"
     :jam => "the hook is already jammed"
     :free => "the hook isn't jammed"
+    :wind if not site.is_hook_jammed => "the hook isn't jammed"
+    :wind if not site.equipment.is_hook_on => "the hook is already off"
+    :wind => "the door hasn't confirmed that loading is over"
     :crash(node) | :fail_at(node, _) | :wake(node) => "{node} is already down"
     :restart(node) => "{node} isn't down"
     :deliver(message) => "{message} was never sent, so it can't be replayed"

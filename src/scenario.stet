@@ -73,6 +73,7 @@ fn parse_command(words: [Str]) -> Command {
     ["leave"] => :leave
     ["jam", "hook"] => :jam
     ["free", "hook"] => :free
+    ["wind", "hook", "off"] => :wind
     ["crash", node] => :crash(parse_node(node), none)
     ["crash", node, "before", point] => :crash(parse_node(node), parse_crash_point(point))
     ["restart", node] => :restart(parse_node(node))

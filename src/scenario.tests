@@ -7,6 +7,7 @@ const every_command = """
   leave
   jam hook
   free hook
+  wind hook off
   lose next jammed
   replay jammed(3)
   crash door
@@ -72,6 +73,8 @@ test problem_in {
   "arrive now"                          => :command
   "jam door"                            => :command
   "free"                                => :command
+  "wind hook"                           => :command
+  "wind hook on"                        => :command
   "crash gate"                          => :node
   "crash door before lunch"             => :crash_point
   "lose next open"                      => :kind

@@ -113,6 +113,7 @@ pub fn Simulator.run(edit self, command: Command) {
     :leave => @cause(:leave)
     :jam => @cause(:jam)
     :free => @cause(:free)
+    :wind => @cause(:wind)
     :crash(node, none) => @cause(:crash(node))
     :crash(node, some(point)) => @cause(:fail_at(node, point))
     :restart(node) => @cause(:restart(node))
@@ -262,7 +263,7 @@ fn woken_by(event: Event) -> Node? {
     :finish | :refuse => :door
     :free => :restraint
     :restart(node) => node
-    :jam | :crash(_) | :fail_at(_, _) | :wake(_) | :deliver(_) => none
+    :jam | :wind | :crash(_) | :fail_at(_, _) | :wake(_) | :deliver(_) => none
   }
 }
 
@@ -300,5 +301,5 @@ fn Simulator.step(edit self, event: Event) {
 
   Trace.step(@now, step, arrivals)
   if @watcher.inspect(step) is some(violation) { fail Stop.unsafe(violation) }
-  if event is :jam | :free | :refuse { @restart_deadline() } else { @update_deadline() }
+  if event is :jam | :free | :wind | :refuse { @restart_deadline() } else { @update_deadline() }
 }

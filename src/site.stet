@@ -37,6 +37,7 @@ pub type Event =
   | leave
   | jam
   | free
+  | wind  // A hook that's jammed on is wound off by hand, and is still jammed.
   | crash(Node)
   | fail_at(Node, CrashPoint)
   | restart(Node)
@@ -69,6 +70,7 @@ pub fn Site.allows(self, event: Event) -> Bool {
     :leave => @trailer?.is_cleared == true
     :jam => not @is_hook_jammed
     :free => @is_hook_jammed
+    :wind => @is_hook_jammed and @equipment.is_hook_on
     :crash(node) | :fail_at(node, _) | :wake(node) => not @is_down(node)
     :restart(node) => @is_down(node)
     :deliver(_) => true
@@ -92,6 +94,7 @@ pub fn Site.apply(edit self, event: Event) -> Message? {
       @is_hook_jammed = false
       if not @is_down(:restraint) { @drive_equipment(:restraint) }
     }
+    :wind => @equipment.is_hook_on = false
     :crash(node) => @crash(node)
     :fail_at(node, point) => @power[Int(node)] = :failing(point)
     :restart(node) => {
