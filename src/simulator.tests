@@ -251,3 +251,49 @@ test "recover mends the network before it frees the hook, and then sees to the r
   for _ in 0..2 { expect simulator.network.next_arrival(1h) == (600ms, hooked) }
   expect simulator.network.next_arrival(1h) is none
 }
+
+// The door has just confirmed, but its answer is lost, so the restraint is still holding.
+const unheard_finish: List<Command> = start_loading + [:jam, :inject(:lose_next(:closed)), :finish]
+
+test "the crank works as soon as the door has confirmed, whether or not the restraint has heard" {
+  fault = each(Command.inject(:loss(100)), :crash(:restraint, none), :wait(0s))
+  site = after(start_loading + [:jam, fault, :finish, :crash(:door, none), :wind]).site()
+  expect site.saved.restraint.is_holding and site.is_hook_jammed and not site.equipment.is_hook_on
+}
+
+test "winding wakes nobody, sends nothing and moves no alarm" {
+  before = after(unheard_finish + [:crash(:restraint, :before_save), :wait(each(500ms, 850ms))])
+  var simulator = copy before, expected = before.site()
+  simulator.run(:wind)
+  expected.equipment.is_hook_on = false
+  expect simulator.site() == expected and simulator.alarms == before.alarms
+
+  var network_before = copy before.network
+  for _ in 0..3 {
+    expect simulator.network.next_arrival(1h) == network_before.next_arrival(1h)
+  }
+}
+
+test "a trailer that's still held after a winding is caught, counting from the winding" {
+  (commands, need, allowed): (List<Command>, Need, Duration) = each(
+    (start_loading + [:jam, :finish], :leave, 1.3s),
+    ([:arrive, :wait(100ms), :jam, :refuse, :wait(100ms)], :turn_away, 1.4s),
+  )
+  var simulator = after(commands + [:wait(5.3s), :wind])
+  simulator.alarms = [1h; 3]
+  expect simulator.run(:wait(10s)) fails Stop.stuck(_)
+  expect simulator.now == 5.5s + allowed and simulator.deadline?.need == need
+}
+
+test "a hook that's wound off early stays off through a restart, and its trailer is cleared" {
+  restart: List<Command> = each([], [:crash(:restraint, none), :restart(:restraint)])
+  commands = unheard_finish + [:wind] + restart + [:check(:hook(false), none)]
+  site = after(commands + [:check(:signal(:go), 1.3s)]).site()
+  expect site.is_hook_jammed and not site.equipment.is_hook_on
+}
+
+test "a wound hook goes back on if it's freed before the restraint has heard from the door" {
+  var simulator = after(unheard_finish + [:wind, each(Command.free, :recover)])
+  expect simulator.site().equipment.is_hook_on
+  simulator.run(:check(:signal(:go), 300ms))
+}

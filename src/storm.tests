@@ -87,6 +87,9 @@ test "a long storm tries every fault on every controller" {
   commands = recorder.commands
   expect expected.filter(command => not commands.has(command)) == []
 
+  // Random runs don't use the crank.
+  expect not commands.has(:wind)
+
   // A message of any kind also turns up at a controller that hasn't just restarted.
   var kinds = Set<Kind>()
   for at in 1..commands.size {

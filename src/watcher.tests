@@ -145,7 +145,7 @@ test "it catches any kind of clearance that the door confirmed only for another 
 }
 
 fn every_event(messages: [Message]) -> List<Event> {
-  var events: List<Event> = [:dock, :finish, :refuse, :leave, :jam, :free]
+  var events: List<Event> = [:dock, :finish, :refuse, :leave, :jam, :free, :wind]
   for message in messages { events.push(:deliver(message)) }
   for node in Node.all {
     events.append([:crash(node), :restart(node), :wake(node)])
