@@ -6,7 +6,7 @@ must only panic explicitly
 
 import ./leads
 import ./protocol { Message, Node }
-import ./site { Event, Saved, Site }
+import ./site { Equipment, Event, Saved, Site }
 
 pub type Bay { pub readonly site: Site = Site {}, sent: Set<Message> = Set() }
   // Departure is never authorized while loading is permitted.
@@ -54,6 +54,13 @@ pub fn Bay.allows(self, event: Event) -> Bool {
   claim if event is :jam { result == not @site.is_hook_jammed }
   claim if event is :refuse { result == (@site.trailer?.crew == :waiting) }
 
+  // A hook that's jammed on may be wound off as soon as the door has confirmed, whatever is down.
+  claim if event is :wind {
+    result
+      == (leads.is_jammed_on(@site)
+        and @was_sent(Message { kind: :closed, visit: @site.departures + 1 }))
+  }
+
   // A driver may pull away on a "go", and the next may dock on an "enter", whatever else is so.
   claim if event is :leave and @site.trailer is not none and @site.equipment.signal is :go {
     result
@@ -92,9 +99,17 @@ pub fn Bay.apply(edit self, event: Event) -> Message? {
   // A trailer whose lamp has been on never goes back to waiting, so it can't be refused.
   claim if @site.trailer?.crew == :waiting { event is :dock or old @site.trailer?.crew == :waiting }
 
-  // A jammed hook stays where it is until it's freed.
+  // A jammed hook stays where it is until it's freed, unless it's wound off. Then it stays off.
   claim @site.is_hook_jammed == (event is :jam or (old @site.is_hook_jammed and event is not :free))
-  claim if @site.is_hook_jammed { @site.equipment.is_hook_on == old @site.equipment.is_hook_on }
+  claim if @site.is_hook_jammed {
+    @site.equipment.is_hook_on == (old @site.equipment.is_hook_on and event is not :wind)
+  }
+
+  // Winding moves the hook and nothing else, and only for a trailer that the crew is done with.
+  claim if event is :wind {
+    @site == Site { ..old @site, equipment: Equipment { ..old @site.equipment, is_hook_on: false } }
+      and @site.trailer?.crew is some(:finished | :refused)
+  }
 
   // A message from the visit of a trailer that has left changes nothing, and any answer to it is
   // just as old.

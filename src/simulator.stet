@@ -75,6 +75,11 @@ pub fn Simulator.run(edit self, command: Command) {
     is_met(need, @bay.site) or @now.micros() - old @now.micros() <= (old self).micros_allowed()
   }
 
+  // Once the hook is wound off, the jam is no excuse, so that limit applies to clearing the trailer.
+  claim if (old self).is_sound() and succeeds and command is :wind and @is_calm() {
+    @need_due() is some(:leave | :turn_away) and @now == old @now
+  }
+
   // Splitting that wait up, or replaying messages during it, doesn't put the deadline off.
   claim if (old self).is_sound()
       and succeeds
@@ -244,6 +249,13 @@ fn Simulator.cause(edit self, event: Event) {
 
   claim if succeeds and event is not :jam {
     @bay.site.is_hook_jammed == (old @bay.site.is_hook_jammed and event is not :free)
+  }
+
+  claim if succeeds and event is :wind {
+    leads.is_jammed_off(@bay.site)
+      and @bay.site.trailer is some(trailer)
+      and trailer.crew is :finished | :refused
+      and not trailer.is_cleared
   }
 
   claim if (old self).is_on_course(event) and succeeds { @is_sound() }
