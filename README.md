@@ -73,6 +73,7 @@ slow/busy-year.sh.
 | `finish`, `leave` | The crew finishes loading. A cleared driver pulls away. |
 | `refuse` | The crew refuses a docked trailer whose lamp has never come on. |
 | `jam hook`, `free hook` | The hook sticks where it is, on or off. Once freed, it moves to match what the restraint saved, as soon as that's up. |
+| `wind hook off` | A hook that's jammed on is wound off by hand, even while the restraint is down. It's still jammed, now off. The run fails unless the door has already confirmed that this trailer's loading is over, by sending `closed`. |
 | `wait 1.5s` | Time passes. Other units include `ms`, `m`, `h` and `d`. |
 | `crash door`, `restart door` | The controller goes down, or comes back with what it saved. |
 | `crash door before save` | It crashes partway through its next decision. Also `before output` and `before send`. |
@@ -85,7 +86,8 @@ slow/busy-year.sh.
 | `expect hook on` | The run fails unless that's so already. Also `lamp off`, `signal go`, `door down` and the like. |
 | `expect signal go within 5s` | Time passes until that's so, and the run fails if it takes longer. |
 
-Random runs try all of these faults, and refuse some trailers. `--trailers` counts those too.
+Random runs try all of these faults, and refuse some trailers. `--trailers` counts those too. They never
+wind the hook off.
 
 To turn a random run into a scenario that you can edit, keep its commands:
 
@@ -102,20 +104,24 @@ whenever the controllers crash, and however the hook jams.
 
 - Departure is never authorized while loading is permitted.
 - The hook is really on whenever loading is permitted or a forklift is inside. It comes off only after
-  the door has confirmed that this trailer's loading is over.
+  the door has confirmed that this trailer's loading is over. That goes for the crank too, because the
+  model refuses to wind the hook any sooner.
 - A trailer that's cleared to leave has been loaded or refused, is really off the hook, and has had its
   visit closed by the door.
 - A message from the visit of a trailer that has left changes nothing, even just after a restart. It
   may get an answer, but only about that same visit.
 - Once the crew has finished a trailer, a lamp that's off stays off until that trailer has left.
 - The lamp is never on for a refused trailer, before or after the refusal, which lasts until it leaves.
+- A hook that has been wound off stays off until it's freed. Winding changes nothing else at the bay.
 - The model doesn't dodge those rules. Any message that was ever sent may arrive at any time, any
   controller that's up may crash, and a driver may always pull away on a "go". The hook may jam at any
-  time, and then stays where it is until it's freed. Only the controller that woke or got a message
+  time, and then stays where it is until it's freed or wound off. One that's jammed on may be wound off
+  as soon as the door has confirmed, whatever is down. Only the controller that woke or got a message
   saves or sends anything.
 
 **Recovery** holds from any state that those faults can leave. A jam is an excuse only while the hook is
-off and the trailer waits to load, or is on and the trailer waits to leave.
+off and the trailer waits to load, or is on and the trailer waits to leave. So once its hook has been
+wound off, a finished or refused trailer gets to leave without a repair.
 
 - In any order (src/recovery.stet). Bring the controllers back, and let them wake and messages arrive
   in any order, with late and repeated ones among them. Call it a round once each controller has
@@ -124,10 +130,10 @@ off and the trailer waits to load, or is on and the trailer waits to leave.
   one may leave. The code that counts the rounds is only tested.
 - In time (src/simulator.stet). While no controller is down or set to crash, and no message can be
   lost, a trailer waits no more than one second plus three of the longest delays to dock in an empty
-  bay, load or be cleared. A refused one gets four delays. A change to the network, a jam, a freeing or
-  a refusal starts that time again, and `recover` makes it 1.3s, or 1.4s for a refused trailer. So no
-  scenario and no seed ends with `STUCK`. That a run doesn't stop for some other reason first is only
-  tested.
+  bay, load or be cleared. A refused one gets four delays. A change to the network, a jam, a freeing, a
+  winding or a refusal starts that time again, and `recover` makes it 1.3s, or 1.4s for a refused
+  trailer. So no scenario and no seed ends with `STUCK`. That a run doesn't stop for some other reason
+  first is only tested.
 
 **Limits** (src/scenario.stet). In a scenario that's accepted, the times that were read for `wait` and
 `within` add up to a year at most, and no delay is longer than a day. That a scenario within those
@@ -154,5 +160,6 @@ bug at a time, and expects `soak`, `random` and `run` to report it. It also expe
 to pass.
 
 Also only tested: the model of the equipment and of crashes partway through a step, the yard's queue,
-how each network fault takes effect, when `jammed` is sent, the order of `recover`'s steps, the faults
-that a random scenario tries, what an `expect` looks at, reading scenarios, and all that's printed.
+how each network fault takes effect, when `jammed` is sent, the order of `recover`'s steps, that
+winding wakes no controller and moves no alarm, the faults that a random scenario tries, what an
+`expect` looks at, reading scenarios, and all that's printed.
