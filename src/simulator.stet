@@ -75,7 +75,8 @@ pub fn Simulator.run(edit self, command: Command) {
     is_met(need, @bay.site) or @now.micros() - old @now.micros() <= (old self).micros_allowed()
   }
 
-  // Once the hook is wound off, the jam is no excuse, so that limit applies to clearing the trailer.
+  // Once the hook is wound off, the jam is no excuse, so that limit applies to clearing the
+  // trailer.
   claim if (old self).is_sound() and succeeds and command is :wind and @is_calm() {
     @need_due() is some(:leave | :turn_away) and @now == old @now
   }
