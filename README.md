@@ -64,8 +64,8 @@ Time passes only in `wait` and `within`. The network starts out taking 100ms and
 Every time has to be exactly a whole number of milliseconds. Those in `wait` and `within` may add up to
 one year (365 days), and a `delay`, or each end of its range, may be one day. A scenario that breaks
 one of these rules, or has no commands, is refused as bad input before anything runs. A
-simulated year takes a few seconds, or up to a minute if the network is busy all that time, as it is in
-slow/busy-year.sh.
+simulated year takes a few seconds, or a minute or two if the network is busy all that time, as it is
+in slow/busy-year.sh.
 
 | Command | What happens |
 |-|-|

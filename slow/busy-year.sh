@@ -1,6 +1,6 @@
 #!/bin/sh
 # Tests the built program, $PROGRAM, on the busiest year that the limits allow: both questions are
-# asked every second and arrive twice, up to a day late. It takes about a minute.
+# asked every second and arrive twice, up to a day late. It takes a minute or two.
 set -eu
 
 "$PROGRAM" run - --brief <<END
