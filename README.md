@@ -97,15 +97,17 @@ To turn a random run into a scenario that you can edit, keep its commands:
 ## What's proved
 
 The proofs are about the code that the simulator runs. They take its model of the equipment, crews
-and drivers (src/site.stet) as given, and say nothing about a run that panics or never ends.
+and drivers (src/site.stet) as given, and say nothing about a run that panics or never ends. Nor do they
+show that a run tried the faults that you asked for: that a command such as `crash door` or `jam hook`
+makes that happen is only tested.
 
 **Safety** (src/bay.stet) holds for any number of trailers, whatever is lost, delayed or repeated,
 whenever the controllers crash, and however the hook jams.
 
 - Departure is never authorized while loading is permitted.
 - The hook is really on whenever loading is permitted or a forklift is inside. It comes off only after
-  the door has confirmed that this trailer's loading is over. That goes for the crank too, because the
-  model refuses to wind the hook any sooner.
+  the door has confirmed that this trailer's loading is over. For the hand crank, that's checked on
+  every `wind hook off`, which stops the run if it comes too soon. No controller prevents it.
 - A trailer that's cleared to leave has been loaded or refused, is really off the hook, and has had its
   visit closed by the door.
 - A message from the visit of a trailer that has left changes nothing, even just after a restart. It
@@ -113,11 +115,14 @@ whenever the controllers crash, and however the hook jams.
 - Once the crew has finished a trailer, a lamp that's off stays off until that trailer has left.
 - The lamp is never on for a refused trailer, before or after the refusal, which lasts until it leaves.
 - A hook that has been wound off stays off until it's freed. Winding changes nothing else at the bay.
-- The model doesn't dodge those rules. Any message that was ever sent may arrive at any time, any
-  controller that's up may crash, and a driver may always pull away on a "go". The hook may jam at any
-  time, and then stays where it is until it's freed or wound off. One that's jammed on may be wound off
-  as soon as the door has confirmed, whatever is down. Only the controller that woke or got a message
-  saves or sends anything.
+
+It's also proved that the model doesn't keep those rules by leaving out the hard cases:
+
+- Any message that was ever sent may arrive at any time, any controller that's up may crash, and a
+  driver may always pull away on a "go".
+- The hook may jam at any time, and then stays where it is until it's freed or wound off. One that's
+  jammed on may be wound off as soon as the door has confirmed, whichever controllers are down.
+- Only the controller that woke or got a message saves or sends anything.
 
 **Recovery** holds from any state that those faults can leave. A jam is an excuse only while the hook is
 off and the trailer waits to load, or is on and the trailer waits to leave. So once its hook has been
@@ -130,22 +135,24 @@ wound off, a finished or refused trailer gets to leave without a repair.
   one may leave. The code that counts the rounds is only tested.
 - In time (src/simulator.stet). While no controller is down or set to crash, and no message can be
   lost, a trailer waits no more than one second plus three of the longest delays to dock in an empty
-  bay, load or be cleared. A refused one gets four delays. A change to the network, a jam, a freeing, a
-  winding or a refusal starts that time again, and `recover` makes it 1.3s, or 1.4s for a refused
-  trailer. So no scenario and no seed ends with `STUCK`. That a run doesn't stop for some other reason
-  first is only tested.
+  bay, load or be cleared. A refused one gets four delays. That time starts again when the network's
+  faults change, the trailer is refused, or the hook jams, is freed or is wound off. After `recover`
+  it's 1.3s, or 1.4s for a refused trailer. So no scenario and no seed ends with `STUCK`, the verdict
+  for a longer wait. That a run doesn't stop for some other reason first is only tested.
 
 **Limits** (src/scenario.stet). In a scenario that's accepted, the times that were read for `wait` and
 `within` add up to a year at most, and no delay is longer than a day. That a scenario within those
 limits is accepted is only tested.
 
-**Verdicts** (src/main.stet and src/simulator.stet). Each step of a run is shown to the watcher, and
-the run goes on only if that has no objection. Once a run has stopped, the command doesn't report
-success, and exits with 1. A scenario passes only if it has a command, and as many were played as were
-read. A soak passes only after playing as many runs as were asked for. A `wait` lasts as long as was
-asked. A plain `expect` changes nothing, and one with `within` gives up only when its time is over.
-That each time is read exactly as it's written is only tested, against arithmetic on numbers of any
-size.
+**Verdicts** (src/main.stet and src/simulator.stet).
+
+- Each step of a run is shown to the watcher, the safety check described below, and the run goes on
+  only if that has no objection. A run that's stopped early doesn't report success, and exits with 1.
+- A scenario passes only if it has a command, and as many commands were played as were read.
+- A soak passes only after playing as many runs as were asked for. That each has its own seed, and as
+  many trailers as were asked for, is only tested.
+- A `wait` lasts as long as was asked. A plain `expect` changes nothing, and one with `within` gives up
+  only when its time is over. That each time is read exactly as it's written is only tested.
 
 ## What's checked as it runs, or only tested
 
