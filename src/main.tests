@@ -797,6 +797,91 @@ test "the hook can't be wound off until the door has confirmed that loading is o
   })
 }
 
+test "dispatch restarts with stop if a trailer has docked unseen" with scenarios {
+  input = """
+    crash dispatch before save
+    arrive
+    arrive
+    wait 1s
+    restart dispatch
+    expect lamp on within 200ms
+    """
+  trace = """
+         time  lamp  hook  signal
+        0.000  > crash dispatch before save
+        0.000  > arrive
+        0.000  off   off   enter   trailer 1 docks
+        0.000  off   off   dark    dispatch wakes, crashes before save
+        0.000  > arrive
+        0.000  > wait 1s
+        1.000  > restart dispatch
+        1.000  off   off   stop    dispatch restarts with no visit
+        1.000  off   off   stop    dispatch wakes, saves visit 1 occupied, sends docked(1) [due 1.100]
+        1.000  > expect lamp on within 200ms
+        1.100  off   on    stop    restraint gets docked(1), saves visit 1 holding, sends hooked(1) [due 1.200]
+        1.200  on    on    stop    door gets hooked(1), saves visit 1 loading
+    ok: every rule held
+    """
+  with_tool(() => {
+    expect run_command("run -", input: input) == CommandResult { stdout: trace + "\n" }
+  })
+}
+
+test "dispatch restarts with go only for a trailer, and with enter only for an empty bay"
+    with scenarios {
+  input = """
+    arrive
+    wait 300ms
+    finish
+    wait 300ms
+    crash dispatch
+    restart dispatch
+    crash dispatch
+    leave
+    restart dispatch
+    crash dispatch
+    arrive
+    restart dispatch
+    """
+  trace = """
+         time  lamp  hook  signal
+        0.000  > arrive
+        0.000  off   off   enter   trailer 1 docks
+        0.000  off   off   stop    dispatch wakes, saves visit 1 occupied, sends docked(1) [due 0.100]
+        0.000  > wait 300ms
+        0.100  off   on    stop    restraint gets docked(1), saves visit 1 holding, sends hooked(1) [due 0.200]
+        0.200  on    on    stop    door gets hooked(1), saves visit 1 loading
+        0.300  > finish
+        0.300  on    on    stop    the crew finishes trailer 1
+        0.300  off   on    stop    door wakes, saves visit 1 closed, sends closed(1) [due 0.400]
+        0.300  > wait 300ms
+        0.400  off   off   stop    restraint gets closed(1), saves visit 1 released, sends released(1) [due 0.500]
+        0.500  off   off   go      dispatch gets released(1), saves visit 1 cleared
+        0.600  > crash dispatch
+        0.600  off   off   dark    dispatch crashes
+        0.600  > restart dispatch
+        0.600  off   off   go      dispatch restarts with visit 1 cleared
+        0.600  > crash dispatch
+        0.600  off   off   dark    dispatch crashes
+        0.600  > leave
+        0.600  off   off   dark    trailer 1 leaves
+        0.600  > restart dispatch
+        0.600  off   off   stop    dispatch restarts with visit 1 cleared
+        0.600  off   off   enter   dispatch wakes, saves visit 1 vacant
+        0.600  > crash dispatch
+        0.600  off   off   dark    dispatch crashes
+        0.600  > arrive
+        0.600  > restart dispatch
+        0.600  off   off   enter   dispatch restarts with visit 1 vacant
+        0.600  off   off   enter   trailer 2 docks
+        0.600  off   off   stop    dispatch wakes, saves visit 2 occupied, sends docked(2) [due 0.700]
+    ok: every rule held
+    """
+  with_tool(() => {
+    expect run_command("run -", input: input) == CommandResult { stdout: trace + "\n" }
+  })
+}
+
 test "bad input runs nothing, and exits with 2" with scenarios {
   with_tool(() => {
     expect run_command("run -", input: "arrive\ncrash gate") == CommandResult {
