@@ -86,6 +86,11 @@ pub fn Bay.apply(edit self, event: Event) -> Message? {
     (old self).was_sent(Message { kind: :closed, visit: @site.trailer_number() })
   }
 
+  // The signal never turns to "enter" while a trailer is in the bay, or to "go" while it's empty.
+  claim if @site.equipment.signal != old @site.equipment.signal {
+    @site.equipment.signal != if @site.trailer is none { :go } else { :enter }
+  }
+
   // Once the crew has finished a trailer, a lamp that's off stays off until that trailer has left.
   claim if old @site.trailer?.crew == :finished {
     (@site.trailer?.crew == :finished or event is :leave)
