@@ -24,6 +24,8 @@
 9. A hook that has been wound off stays off until it's freed, whatever crashes or arrives.
 10. Once its hook has been wound off, and the network and the controllers are working, a finished or
     refused trailer gets to leave without waiting for a repair.
+11. The signal never turns to `enter` while a trailer is in the bay, or to `go` while it's empty,
+    whatever crashes or arrives.
 
 ## Other rules that a user would notice
 - A crashed door's lamp and a crashed dispatch's signal go dark, and the hook stays where it is.
@@ -31,6 +33,8 @@
   still pull away.
 - No trailer docks while dispatch is down. It waits in the yard for the "enter" signal, so that one
   trailer can't replace another unseen and inherit its clearance.
+- Dispatch restarts with `stop` if a trailer has docked or left since it last saved, and wakes at once.
+  The line on which a trailer docks or leaves shows the signal as it was, before dispatch wakes.
 - Answering an old message isn't a change. A controller that hasn't yet heard of a newer visit repeats
   its old answer, and that answer can use up a scenario's `lose next`.
 - Sensors don't lie and saved data isn't lost. A hook that isn't jammed has moved by the time it's

@@ -51,6 +51,8 @@ bad input, and 101 if the output couldn't be written.
   without loading. That's the way out for a trailer that can't be hooked.
 - The door reads the crew's switches before it lights the lamp, since they may finish or refuse while
   it's down.
+- Dispatch reads the bay's sensor before it shows `enter` or `go`, since a trailer may have docked just
+  before a crash, or left during one.
 - `docked`, `hooked` and `jammed` are repeated every second until they're answered. Nothing ever times out.
 
 The rules are in src/door.stet, src/restraint.stet and src/dispatch.stet. NOTES.md says what's assumed
@@ -115,6 +117,7 @@ whenever the controllers crash, and however the hook jams.
 - Once the crew has finished a trailer, a lamp that's off stays off until that trailer has left.
 - The lamp is never on for a refused trailer, before or after the refusal, which lasts until it leaves.
 - A hook that has been wound off stays off until it's freed. Winding changes nothing else at the bay.
+- The signal never turns to `enter` while a trailer is in the bay, or to `go` while it's empty.
 
 It's also proved that the model doesn't keep those rules by leaving out the hard cases:
 

@@ -241,13 +241,23 @@ spec fn equipment_agrees(site: Site) -> Bool {
   } else {
     not is_door_open or site.trailer?.crew is some(:finished | :refused)
   })
-    and equipment.signal
-      == (if site.is_down(:dispatch) { :dark } else { saved.dispatch.phase.signal })
+    and signal_agrees(site)
     and (site.is_down(:restraint)
       or site.is_hook_jammed
       or equipment.is_hook_on == saved.restraint.is_holding)
     and (equipment.is_hook_on or not saved.door.permits_loading)
     and (is_restraint_engaged or not equipment.is_hook_on)
+}
+
+// The signal may say "stop" for a docking or a departure that dispatch has yet to save.
+spec fn signal_agrees(site: Site) -> Bool {
+  signal = site.equipment.signal
+  if site.is_down(:dispatch) { return signal is :dark }
+  match site.saved.dispatch.phase {
+    :vacant => signal is :enter or (signal is :stop and site.trailer is not none)
+    :occupied => signal is :stop
+    :cleared => signal is :go or (signal is :stop and site.trailer is none)
+  }
 }
 
 // The visit that dispatch has open belongs to the trailer that's really in the bay.

@@ -7,11 +7,7 @@ import ./protocol { Message, Visit }
 // What dispatch shows to drivers. It's dark only while dispatch is down.
 pub type Signal = dark | enter | stop | go
 
-pub table Phase | signal: Signal {
-  vacant        | :enter
-  occupied      | :stop
-  cleared       | :go
-}
+pub type Phase = vacant | occupied | cleared
 
 // All that dispatch knows. It's saved before the signal changes or a message is sent.
 pub data Dispatch { visit: Visit = 0, phase: Phase = :vacant }
@@ -34,4 +30,14 @@ pub fn Dispatch.wake(edit self, is_trailer_present: Bool) -> Message? {
   }
 
   if @phase is :occupied { Message { kind: :docked, visit: @visit } } else { none }
+}
+
+// What was saved isn't enough to wave a driver on, since a trailer may have docked just before a
+// crash, or left during one.
+pub fn Dispatch.signal(self, is_trailer_present: Bool) -> Signal {
+  match @phase {
+    :vacant if not is_trailer_present => :enter
+    :cleared if is_trailer_present => :go
+    else => :stop
+  }
 }

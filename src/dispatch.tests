@@ -4,16 +4,16 @@ test "dispatch numbers each visit, and keeps asking until the hook is off" {
   var dispatch = Dispatch {}
   for visit in 1..=2 {
     expect dispatch.wake(is_trailer_present: false) is none
-    expect dispatch.phase.signal == :enter
+    expect dispatch.signal(is_trailer_present: false) == :enter
 
     for _ in 0..2 {
       expect dispatch.wake(is_trailer_present: true) == Message { kind: :docked, visit }
-      expect dispatch.phase.signal == :stop
+      expect dispatch.signal(is_trailer_present: true) == :stop
     }
 
     dispatch.receive(Message { kind: :released, visit })
     expect dispatch.wake(is_trailer_present: true) is none
-    expect dispatch.phase.signal == :go
+    expect dispatch.signal(is_trailer_present: true) == :go
   }
 }
 

@@ -166,13 +166,13 @@ fn Site.crash(edit self, node: Node) {
   }
 }
 
-// Sets a controller's equipment from what it has saved, and for the door, from the crew's
-// switches. The crew and the driver react at once.
+// Sets a controller's equipment from what it has saved. The door also reads the crew's switches,
+// and dispatch the bay's sensor. The crew and the driver react at once.
 fn Site.drive_equipment(edit self, node: Node) {
   match node {
     :door => @equipment.is_lamp_on = @saved.door.lights_lamp(is_crew_done(@trailer))
     :restraint => if not @is_hook_jammed { @equipment.is_hook_on = @saved.restraint.is_holding }
-    :dispatch => @equipment.signal = @saved.dispatch.phase.signal
+    :dispatch => @equipment.signal = @saved.dispatch.signal(@trailer is not none)
   }
 
   if edit @trailer is some(trailer) {
