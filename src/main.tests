@@ -882,6 +882,80 @@ test "dispatch restarts with go only for a trailer, and with enter only for an e
   })
 }
 
+test "faults that are still set are listed before ok: losses as given, and then crashes"
+    with scenarios {
+  input = """
+    lose next jammed
+    lose next hooked
+    lose next closed
+    lose next jammed
+    arrive
+    wait 1.5s
+    crash restraint before send
+    crash door before save
+    wait 10s
+    """
+  trace = """
+         time  lamp  hook  signal
+        0.000  > lose next jammed
+        0.000  > lose next hooked
+        0.000  > lose next closed
+        0.000  > lose next jammed
+        0.000  > arrive
+        0.000  off   off   enter   trailer 1 docks
+        0.000  off   off   stop    dispatch wakes, saves visit 1 occupied, sends docked(1) [due 0.100]
+        0.000  > wait 1.5s
+        0.100  off   on    stop    restraint gets docked(1), saves visit 1 holding, sends hooked(1) [lost]
+        1.100  on    on    stop    door gets hooked(1), saves visit 1 loading
+        1.500  > crash restraint before send
+        1.500  > crash door before save
+        1.500  > wait 10s
+    unused: lose next jammed
+    unused: lose next closed
+    unused: lose next jammed
+    unused: crash door before save
+    unused: crash restraint before send
+    ok: every rule held
+    """
+  with_tool(() => {
+    expect run_command("run - --brief", input: input) == CommandResult { stdout: trace + "\n" }
+  })
+}
+
+test "a fault that was ended or replaced isn't listed as unused" with scenarios {
+  input = """
+    lose next jammed
+    crash door before save
+    recover
+    crash dispatch before save
+    crash dispatch before output
+    """
+  trace = """
+         time  lamp  hook  signal
+        0.000  > lose next jammed
+        0.000  > crash door before save
+        0.000  > recover
+        0.000  off   off   enter   door crashes
+        0.000  off   off   enter   door restarts with no visit
+        0.000  > crash dispatch before save
+        0.000  > crash dispatch before output
+    unused: crash dispatch before output
+    ok: every rule held
+    """
+  with_tool(() => {
+    expect run_command("run -", input: input) == CommandResult { stdout: trace + "\n" }
+  })
+}
+
+test "a soak, or a run that stops early, lists no unused fault" with scenarios {
+  with_tool(() => {
+    stopped = run_command("run -", input: "lose next jammed\ncrash door before save\nleave")
+    expect stopped.exit_code == 1 and stopped.stdout.ends_with("> leave\n")
+    expect [1, 2, 3].any(seed => run_command("random --seed {seed}").stdout.contains("unused"))
+    expect not run_command("soak --runs 3").stdout.contains("unused")
+  })
+}
+
 test "bad input runs nothing, and exits with 2" with scenarios {
   with_tool(() => {
     expect run_command("run -", input: "arrive\ncrash gate") == CommandResult {
