@@ -956,6 +956,47 @@ test "a soak, or a run that stops early, lists no unused fault" with scenarios {
   })
 }
 
+// Works out how a whole trace should end, from its commands and steps alone.
+fn due_ending(trace: Str) -> List<Text> {
+  var losses = List<Text>(), crashes = List<Text>()
+  for line in trace.lines() {
+    if line.ends_with("> recover") { losses.clear() }
+    if line.cut_text("> lose next ").1 is some(kind) { losses.push(kind) }
+    if losses.find_where(kind => line.contains("sends {kind}(")) is some(at) { losses.remove(at) }
+  }
+
+  // A crash is still set if its command is the last word on that controller crashing.
+  for node in ["door", "restraint", "dispatch"] {
+    about_node = trace.lines().filter(line => line.contains(" {node}") and not is_verdict(line))
+    latest = about_node.last_where(line => line.contains("crash")) else continue
+    if latest.cut_text("> ").1 is some(command) { crashes.push("unused: {command}") }
+  }
+
+  losses.map(kind => "unused: lose next {kind}") + crashes + ["ok: every rule held"]
+}
+
+fn is_verdict(line: Str) -> Bool { line.starts_with("unused:") or line.starts_with("ok:") }
+
+fn ending_of(trace: Str) -> List<Text> {
+  lines = trace.lines()
+  lines[(lines.find_where(is_verdict) else lines.size)..].map(line => "{line}")
+}
+
+test "any trace that ends in ok names just the faults that are still set" (seed: u64, cut: u16)
+    with scenarios {
+  with_tool(() => {
+    whole = run_command("random --seed {seed} --trailers 1").stdout
+    commands = whole.lines().filter_map(line => line.cut('>').1)
+    input = commands.first_items(1 + Int(cut) % commands.size).join("\n")
+    for job in ["random --trailers 1", "run -"] {
+      trace = run_command("{job} --seed {seed}", input: input).stdout
+      brief = run_command("{job} --seed {seed} --brief", input: input).stdout
+      expect ending_of(trace) == due_ending(trace)
+      expect ending_of(brief) == ending_of(trace)
+    }
+  })
+}
+
 test "bad input runs nothing, and exits with 2" with scenarios {
   with_tool(() => {
     expect run_command("run -", input: "arrive\ncrash gate") == CommandResult {
