@@ -26,6 +26,7 @@
     refused trailer gets to leave without waiting for a repair.
 11. The signal never turns to `enter` while a trailer is in the bay, or to `go` while it's empty,
     whatever crashes or arrives.
+12. A trace that ends in "ok" names every `lose next` and `crash ... before` that's still set.
 
 ## Other rules that a user would notice
 - A crashed door's lamp and a crashed dispatch's signal go dark, and the hook stays where it is.

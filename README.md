@@ -34,6 +34,14 @@ leaves out the steps that change nothing, and `--seed` picks the random faults. 
 ok: every rule held
 ```
 
+Just before "ok", `run` and `random` print a line such as `unused: lose next jammed` for each `lose next`
+and `crash ... before` that's still set, even with `--brief`. The run never tried that fault. The losses
+come in the order given, and then the crashes of the door, the restraint and dispatch. One that `recover`
+ended or a later `crash` replaced isn't listed. A soak, or a run that stops early, lists nothing.
+
+**While such a fault is set, the `STUCK` check is off,** even if the fault never fires. So "ok" doesn't
+show that trailers were served in time during that part of the run.
+
 The exit code is 0 if every rule held, 1 if a rule broke or the scenario didn't go as written, 2 for
 bad input, and 101 if the output couldn't be written.
 
@@ -81,7 +89,7 @@ in slow/busy-year.sh.
 | `crash door before save` | It crashes partway through its next decision. Also `before output` and `before send`. |
 | `loss 30%`, `repeats 10%` | That share of messages is lost, or arrives twice. |
 | `delay 2s`, `delay 50ms to 3s` | Messages take that long, so with a range they can pass each other. |
-| `lose next closed` | The next message of that kind is lost. |
+| `lose next closed` | The next message of that kind is lost. Of several for one kind, the earliest is used first. |
 | `disconnect door`, `reconnect door` | Every message that's sent to or from it is lost, until it's reconnected. Those already on their way still arrive. |
 | `replay closed(1)` | A copy of a message that was once sent arrives now. |
 | `recover` | The network is mended, a jammed hook is freed, and every controller is brought back. |
@@ -172,4 +180,4 @@ to pass.
 Also only tested: the model of the equipment and of crashes partway through a step, the yard's queue,
 how each network fault takes effect, when `jammed` is sent, the order of `recover`'s steps, that
 winding wakes no controller and moves no alarm, the faults that a random scenario tries, what an
-`expect` looks at, reading scenarios, and all that's printed.
+`expect` looks at, reading scenarios, and all that's printed, including the list of unused faults.

@@ -85,6 +85,7 @@ fn run_scenario(file: cli.FileOrDash, options: RunOptions) -> u8 {
     }
   }
 
+  report_unused_faults(simulator)
   report_all_clear()
 }
 
@@ -99,6 +100,7 @@ fn run_random(options: RandomOptions) -> u8 {
     }
   }
 
+  report_unused_faults(simulator)
   report_all_clear()
 }
 
@@ -121,6 +123,10 @@ fn run_soak(options: SoakOptions) -> u8 {
 
   Console.print(tally.report())
   report_all_clear()
+}
+
+fn report_unused_faults(simulator: Simulator) {
+  for fault in simulator.unused_faults() { Console.print("unused: {fault}") }
 }
 
 fn report_all_clear() -> u8 {

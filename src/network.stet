@@ -75,6 +75,9 @@ pub fn Network.recover(edit self) {
   @conditions = Conditions {}
 }
 
+// Returns the kind of each `lose_next` that's still set, in the order that they were given.
+pub fn Network.kinds_to_lose(self) -> [Kind] { @conditions.to_lose }
+
 // Returns how long a message that's sent now can take, or none if it may be lost.
 pub fn Network.delivers_within(self) -> Duration? {
   // Whatever this excuses is left out of the simulator's deadline, and so out of its proof.

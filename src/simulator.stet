@@ -57,6 +57,16 @@ pub fn Simulator.site(self) -> Site { @bay.site }
 
 pub fn Simulator.allows(self, event: Event) -> Bool { @bay.allows(event) }
 
+// Returns the command that set each fault that has yet to fire: the losses, and then the crashes.
+pub fn Simulator.unused_faults(self) -> List<Command> {
+  var faults = @network.kinds_to_lose().map(kind => Command.inject(:lose_next(kind)))
+  for node in Node.all {
+    if @bay.site.power_of(node) is :failing(point) { faults.push(:crash(node, point)) }
+  }
+
+  faults
+}
+
 pub fn Simulator.run(edit self, command: Command) {
   // The controllers meet every deadline, in any scenario and with any seed.
   claim if (old self).is_sound() { never fails Stop.stuck(_) }
