@@ -997,6 +997,53 @@ test "any trace that ends in ok names just the faults that are still set" (seed:
   })
 }
 
+test "a line tells of a lamp or a go that a crash put out at once" with scenarios {
+  input = """
+    arrive
+    crash door before send
+    wait 300ms
+    restart door
+    crash door before send
+    finish
+    restart door
+    crash dispatch before send
+    wait 1.2s
+    leave
+    """
+  trace = """
+         time  lamp  hook  signal
+        0.000  > arrive
+        0.000  off   off   enter   trailer 1 docks
+        0.000  off   off   stop    dispatch wakes, saves visit 1 occupied, sends docked(1) [due 0.100]
+        0.000  > crash door before send
+        0.000  > wait 300ms
+        0.100  off   on    stop    restraint gets docked(1), saves visit 1 holding, sends hooked(1) [due 0.200]
+        0.200  off   on    stop    door gets hooked(1), saves visit 1 loading, lights the lamp, crashes before send
+        0.300  > restart door
+        0.300  on    on    stop    door restarts with visit 1 loading
+        0.300  > crash door before send
+        0.300  > finish
+        0.300  on    on    stop    the crew finishes trailer 1
+        0.300  off   on    stop    door wakes, saves visit 1 closed, crashes before send
+        0.300  > restart door
+        0.300  off   on    stop    door restarts with visit 1 closed
+        0.300  > crash dispatch before send
+        0.300  > wait 1.2s
+        1.000  off   on    stop    restraint wakes, sends hooked(1) [due 1.100]
+        1.000  off   on    stop    dispatch wakes, sends docked(1) [due 1.100]
+        1.100  off   on    stop    door gets hooked(1), no change, sends closed(1) [due 1.200]
+        1.100  off   on    stop    restraint gets docked(1), no change
+        1.200  off   off   stop    restraint gets closed(1), saves visit 1 released, sends released(1) [due 1.300]
+        1.300  off   off   dark    dispatch gets released(1), saves visit 1 cleared, shows go, crashes before send
+        1.500  > leave
+        1.500  off   off   dark    trailer 1 leaves
+    ok: every rule held
+    """
+  with_tool(() => {
+    expect run_command("run -", input: input) == CommandResult { stdout: trace + "\n" }
+  })
+}
+
 test "bad input runs nothing, and exits with 2" with scenarios {
   with_tool(() => {
     expect run_command("run -", input: "arrive\ncrash gate") == CommandResult {
