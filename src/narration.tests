@@ -1,3 +1,6 @@
+import ./simulator { Simulator, Trace }
+import ./storm
+
 // The real controllers never give these verdicts, so no run of the command shows their words.
 test explain {
   :unsafe(:cleared_while_loading), Site {} => "UNSAFE: departure is authorized while loading is permitted"
@@ -8,4 +11,27 @@ test seconds {
   0s   => "0.000"
   50ms => "0.050"
   1h   => "3600.000"
+}
+
+type Recorder { steps: List<Step> = [] }
+
+Recorder is Trace {
+  fn command(self, _at: Duration, _command: Command) {}
+  fn step(edit self, _at: Duration, step: Step, _arrivals: [Duration]) { @steps.push(step) }
+}
+
+test "a line has words for a lamp or a go just if it was acted on and its column hides it" (
+  seed: u64,
+) {
+  var simulation = Simulator.new(seed), recorder = Recorder {}
+  with Trace = edit recorder { storm.run(edit simulation, seed, trailers: 4) }
+
+  for step in recorder.steps {
+    line = step_line(0s, step, []) else ""
+    columns = line.words().list()
+    lets_crew_in = step.after.allows(:finish) and not step.before.allows(:finish)
+    lets_driver_go = step.after.allows(:leave) and not step.before.allows(:leave)
+    expect line.contains("lights the lamp") == (lets_crew_in and columns is not [_, "on", ..])
+    expect line.contains("shows go") == (lets_driver_go and columns is not [_, _, _, "go", ..])
+  }
 }
