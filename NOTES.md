@@ -54,8 +54,8 @@
   door that restarts with its visit loading lights the lamp just if the crew hasn't finished or
   refused.
 - A trailer can be refused once, while it's docked and its lamp has never come on, even while the door
-  is down. A door that crashes `before send` has lit the lamp for a moment, though no line shows it, so
-  it's then too late. A refused trailer can't be finished.
+  is down. A door that crashes `before send` has lit the lamp for a moment, so it's then too late.
+  A refused trailer can't be finished.
 - The door acts on a refusal when it next gets `hooked` or `jammed`, or restarts with the visit loading.
   Without a refusal, `jammed` changes nothing, but gets `closed` if that's so of the door's latest visit.
 - A network fault applies to the messages that are sent after it. Those on their way still arrive.

@@ -34,6 +34,10 @@ leaves out the steps that change nothing, and `--seed` picks the random faults. 
 ok: every rule held
 ```
 
+A controller that crashes `before send` has already moved its equipment, but the columns show what the
+crash left. So if the crew went in or the driver was cleared in that moment, the line says "lights the
+lamp" or "shows go" before the crash.
+
 Just before "ok", `run` and `random` print a line such as `unused: lose next jammed` for each `lose next`
 and `crash ... before` that's still set, even with `--brief`. The run never tried that fault. The losses
 come in the order given, and then the crashes of the door, the restraint and dispatch. One that `recover`

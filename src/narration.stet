@@ -76,10 +76,18 @@ fn reaction(node: Node, step: Step) -> Text {
   }
 
   if step.before.power_of(node) is :failing(point) and step.after.is_down(node) {
+    text.add(hidden_by_crash(step))
     text.add(", crashes {point.name.replace("_", " ")}")
   }
 
   text
+}
+
+// The columns show what a crash left, so they miss an output that somebody acted on just before it.
+fn hidden_by_crash(step: Step) -> Str {
+  (some(before), some(after)) = (step.before.trailer, step.after.trailer) else return ""
+  if before.crew is :waiting and after.crew is :loading { return ", lights the lamp" }
+  if after.is_cleared and not before.is_cleared { ", shows go" } else { "" }
 }
 
 fn state_of(node: Node, saved: Saved) -> Text {
