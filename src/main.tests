@@ -63,6 +63,19 @@ test "a comment doesn't swallow the rest of a file whose lines end with CR" with
   })
 }
 
+test "a comment that holds another kind of line break is bad input" with scenarios {
+  (input, number) = each(
+    ("wait 1s\narrive # c\u{2028}expect signal go\n", 2),
+    ("# café\tdock\r\narrive\r\n# c\u{c}expect signal go\r\n", 3),
+  )
+  with_tool(() => {
+    expect run_command("run -", input: input) == CommandResult {
+      exit_code: 2,
+      stderr: "dock: line {number}: only LF or CR can end a comment\n",
+    }
+  })
+}
+
 test "the lamp stays off when the crew finished while the door was down" with scenarios {
   input = """
     arrive
