@@ -101,6 +101,32 @@ test problem_in {
   "delay 99999999999999999999999y"      => :delay_too_long
 }
 
+const comment_refusal = "only LF or CR can end a comment"
+
+// Unicode's mandatory line breaks, apart from LF and CR.
+const other_breaks: List<u32> = [0x0B, 0x0C, 0x85, 0x2028, 0x2029]
+
+test "a comment may hold any character but a line break, which ends it or is refused" {
+  for code in u32(0)..=0x10FFFF {
+    character = Char.of(code) else continue
+    text = "#{character}leave"
+    if other_breaks.has(code) {
+      expect problem_in(text)?.message == comment_refusal
+    } else {
+      expect parse(text).size == if character is '\n' | '\r' { 1 } else { 0 }
+    }
+  }
+}
+
+test "a line break in a comment comes before that line's other problems, but not an earlier line's" {
+  character = Char.of(each(other_breaks)) else panic("each is a character")
+  code = each("", "arrive ", "depart ", "wait 2y ")
+  line = "{code}#{each("", " a # b ")}{character}{each("", "leave")}"
+  expect problem_in("{line}\ncrash gate")?.message == comment_refusal
+  expect problem_in(line)?.message == comment_refusal
+  expect problem_in("crash gate\n{line}") == :node
+}
+
 test "the waits together can't outrun the clock" {
   year = "wait 200d\ndelay 1d\nexpect hook on within 165d"
   expect parse(year).size == 3
