@@ -71,7 +71,8 @@
   only looks, so it doesn't see what that message will do.
 - When a message and a controller's alarm are due together, the message goes first.
 - A scenario is read whole before it runs, so a mistyped line runs nothing. A line may end with LF,
-  CR LF or CR.
+  CR LF or CR. The first bad line is reported, and another kind of line break in its comment comes
+  before its other problems.
 - A scenario's times are exactly whole milliseconds. It's the total that counts, so `0.5ms500us` is
   allowed. One that isn't whole is refused for that, even if it's also too long.
 - A scenario's `wait` and `within` times may add up to one year, and a `delay` may be one day. A

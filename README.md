@@ -72,7 +72,10 @@ about the equipment.
 
 ## Scenarios
 
-A scenario has one command on each line, and `#` starts a comment. There are samples in scenarios/.
+A scenario has one command on each line, and `#` starts a comment. Only LF or CR can end a comment, so
+one that holds U+2028, U+2029, U+0085, a form feed or a vertical tab is refused as bad input. There are
+samples in scenarios/.
+
 Time passes only in `wait` and `within`. The network starts out taking 100ms and losing nothing.
 
 Every time has to be exactly a whole number of milliseconds. Those in `wait` and `within` may add up to

@@ -11,6 +11,9 @@ import ./spans
 const clock_range = 24h * 365
 const longest_delay = 24h
 
+// Some editors show these as a new line, so the rest of a comment would look like a command.
+const lookalike_breaks: List<Char> = ['\u{b}', '\u{c}', '\u{85}', '\u{2028}', '\u{2029}']
+
 pub data Line { number: Int, command: Command }
 
 pub table Problem | message: Str {
@@ -25,6 +28,7 @@ pub table Problem | message: Str {
   condition       | "expected lamp or hook (on, off), signal (enter, stop, go, dark) or a controller (up, down)"
   too_long        | "the simulated clock only runs for one year"
   delay_too_long  | "a delay can't be longer than one day"
+  comment_break   | "only LF or CR can end a comment"
 }
 
 pub data BadLine { number: Int, problem: Problem }
@@ -48,7 +52,11 @@ pub fn parse(text: Str) -> List<Line> {
     invariant lines.sum(earlier => most_micros(earlier.command)) == longest_run.micros()
 
     number = index + 1
-    (code, _) = line.cut('#')
+    (code, comment) = line.cut('#')
+    if comment is some(remark) and remark.chars.any(c => lookalike_breaks.has(c)) {
+      fail BadLine { number, problem: :comment_break }
+    }
+
     if code.is_blank() { continue }
     command = parse_command(code.words().list()) catch problem { fail BadLine { number, problem } }
 
