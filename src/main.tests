@@ -1070,6 +1070,20 @@ test "bad input runs nothing, and exits with 2" with scenarios {
   })
 }
 
+test "the help and a refusal give one lower limit for a count" with scenarios {
+  with_tool(() => {
+    for (job, counts) in [("random", 1), ("soak", 2)] {
+      help = run_command("{job} --help").stdout
+      expect help.count("at least") == counts and help.count("(at least 1)") == counts
+    }
+
+    expect run_command("random --trailers -1") == CommandResult {
+      exit_code: 2,
+      stderr: "dock: --trailers must be at least 1 (see --help)\n",
+    }
+  })
+}
+
 test "a scenario with no commands is bad input" with scenarios {
   text = each("", "\r\n", "# arrive\n\n   \n# expect signal go\n")
   refusal = CommandResult { exit_code: 2, stderr: "dock: the scenario has no commands\n" }
