@@ -1084,6 +1084,16 @@ test "the help and a refusal give one lower limit for a count" with scenarios {
   })
 }
 
+test "any count below 1 is told the real limit, and one beyond a Size is refused" (excess: u32)
+    with scenarios {
+  (job, option) = each(("random", "--trailers"), ("soak", "--trailers"), ("soak", "--runs"))
+  with_tool(() => {
+    expect run_command("{job} {option} {-Int(excess)}")
+      == CommandResult { exit_code: 2, stderr: "dock: {option} must be at least 1 (see --help)\n" }
+    expect run_command("{job} {option} {Size.largest() + 1 + excess}").exit_code == 2
+  })
+}
+
 test "a scenario with no commands is bad input" with scenarios {
   text = each("", "\r\n", "# arrive\n\n   \n# expect signal go\n")
   refusal = CommandResult { exit_code: 2, stderr: "dock: the scenario has no commands\n" }
