@@ -32,7 +32,9 @@ data SoakOptions {
   trailers: Count = 3,  // how many trailers have to leave in each, loaded or refused
 }
 
-type Count = Size where it >= 1
+// The help and the refusals quote each `where` in turn, so a Size here would add "at least 0".
+type Positive = Int where it >= 1
+type Count = Positive where it <= Size.largest(), "too large"
 
 Job is cli.Cli
 RunOptions is cli.Cli
