@@ -1,12 +1,5 @@
 # Notes
 
-## Open questions about the spec
-- Should `wind hook off` work before the door has confirmed that loading is over? Its ticket lets it
-  move any hook that's jammed on, even with a forklift inside, but SPEC.md and rule 2 say that the hook
-  stays on until then. The rule is kept: until the door has sent `closed` for this trailer, the command
-  stops the run with exit code 1 and "the door hasn't confirmed that loading is over". So the crank is
-  no way round a door that's down before it has confirmed.
-
 ## Rules that must always hold
 1. Departure is never authorized while loading is permitted.
 2. However the hook jams, it's really on whenever loading is permitted, and stays on until the door
@@ -43,11 +36,12 @@
 - The hook can jam or be freed at any time, even in an empty bay or while the restraint is down. Once
   it's freed, it moves to match what's saved, and the restraint wakes. If that's down, both wait for
   its restart. Moving a freed hook isn't a decision, so it doesn't set off a `crash restraint before`.
-- The crank works once the door has sent `closed` for this trailer, even if that was lost or the
-  restraint is down. It isn't enough that the crew is done, or that the door saved and then crashed.
+- The crank waits until the door has sent `closed` for this trailer, whichever controller is down. It
+  isn't enough that the crew is done, or that the door saved and then crashed. Once that's sent, the
+  crank works, even if the message was lost.
+- A repair puts a wound hook back on if the restraint hasn't heard `closed`.
 - Winding wakes no controller and moves no alarm. A `released` that was held back goes out in answer to
-  the next `docked`. A restraint that hasn't yet heard `closed` asks with `jammed`, and puts the hook
-  back on if it's freed before the answer comes.
+  the next `docked`. A restraint that hasn't yet heard `closed` asks with `jammed`.
 - A line ends ", but the hook is jammed" just where the restraint would have sent `released`. One that
   crashes partway wouldn't have, so its line ends with the crash.
 - The crew starts loading the moment that the lamp comes on, and can finish while the door is down. A

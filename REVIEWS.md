@@ -1,5 +1,8 @@
 # Reviews
 
+Each review describes the program at its commit. The owner has since answered the first review's
+questions 1 to 3, and the second's 1, 2 and 4. NOTES.md and README.md have the rules as they stand.
+
 ## 2027-01-06, at 9823cee: no bug found
 
 ### Tried

@@ -801,6 +801,8 @@ test "the hook can't be wound off until the door has confirmed that loading is o
     "wait 1s\njam hook\ncrash door",
     "wait 1s\njam hook\ncrash door\nfinish",
     "wait 1s\njam hook\ncrash door before send\nfinish",
+    "lose next hooked\nwait 100ms\njam hook\ncrash restraint\nrefuse\nwait 10s",
+    "wait 1.5s\njam hook\ncrash restraint\ncrash door before send\nfinish\nrestart door\nwait 10s",
     "wait 1s\nfinish\nwait 1s\nleave\narrive\nwait 1s\njam hook\nreplay closed(1)",
   )
   with_tool(() => {
