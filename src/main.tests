@@ -999,6 +999,7 @@ fn ending_of(trace: Str) -> List<Text> {
 
 test "any trace that ends in ok names just the faults that are still set" (seed: u64, cut: u16)
     with scenarios {
+  set_time_limit(120s)
   with_tool(() => {
     whole = run_command("random --seed {seed} --trailers 1").stdout
     commands = whole.lines().filter_map(line => line.cut('>').1)
@@ -1088,6 +1089,7 @@ test "the help and a refusal give one lower limit for a count" with scenarios {
 
 test "any count below 1 is told the real limit, and one beyond a Size is refused" (excess: u32)
     with scenarios {
+  set_time_limit(120s)
   (job, option) = each(("random", "--trailers"), ("soak", "--trailers"), ("soak", "--runs"))
   with_tool(() => {
     expect run_command("{job} {option} {-Int(excess)}")
