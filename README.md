@@ -132,7 +132,8 @@ whenever the controllers crash, and however the hook jams.
 - Once the crew has finished a trailer, a lamp that's off stays off until that trailer has left.
 - The lamp is never on for a refused trailer, before or after the refusal, which lasts until it leaves.
 - A hook that has been wound off stays off until it's freed. Winding changes nothing else at the bay.
-- The signal never turns to `enter` while a trailer is in the bay, or to `go` while it's empty.
+- No step turns the signal to `enter` while a trailer is in the bay, or to `go` while it's empty. That
+  covers the signal as each step leaves it, and not one that's shown just before a crash `before send`.
 
 It's also proved that the model doesn't keep those rules by leaving out the hard cases:
 
