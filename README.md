@@ -90,7 +90,7 @@ in slow/busy-year.sh.
 | `finish`, `leave` | The crew finishes loading. A cleared driver pulls away. |
 | `refuse` | The crew refuses a docked trailer whose lamp has never come on. |
 | `jam hook`, `free hook` | The hook sticks where it is, on or off. Once freed, it moves to match what the restraint saved, as soon as that's up. |
-| `wind hook off` | A hook that's jammed on is wound off by hand, even while the restraint is down. It's still jammed, now off. The run fails unless the door has already confirmed that this trailer's loading is over, by sending `closed`. |
+| `wind hook off` | A hook that's jammed on is wound off by hand, even while the restraint is down. It's still jammed, now off. The run fails unless the door has already confirmed that this trailer's loading is over, by sending `closed`. That counts even if it was lost, but a door that only saved its decision hasn't confirmed. |
 | `wait 1.5s` | Time passes. Other units include `ms`, `m`, `h` and `d`. |
 | `crash door`, `restart door` | The controller goes down, or comes back with what it saved. |
 | `crash door before save` | It crashes partway through its next decision. Also `before output` and `before send`. |
@@ -103,8 +103,8 @@ in slow/busy-year.sh.
 | `expect hook on` | The run fails unless that's so already. Also `lamp off`, `signal go`, `door down` and the like. |
 | `expect signal go within 5s` | Time passes until that's so, and the run fails if it takes longer. |
 
-Random runs try all of these faults, and refuse some trailers. `--trailers` counts those too. They never
-wind the hook off.
+Random runs try all of these faults, and refuse some trailers. `--trailers` counts those too, and a
+soak totals them apart from the loaded ones. Random runs never wind the hook off.
 
 To turn a random run into a scenario that you can edit, keep its commands:
 
