@@ -8,6 +8,30 @@ fn with_tool(scene: fn()) {
   scenarios.run(main, autostart: false, files: [("visit", visit.utf8_lossy())], scene)
 }
 
+const heading = "     time  lamp  hook  signal"
+
+// Expects the scenario to print just this trace, between the heading and "ok".
+fn expect_ok(input: Str, trace: Str, options: Str = "") {
+  expect_run(input, options, CommandResult { stdout: "{heading}\n{trace}\nok: every rule held\n" })
+}
+
+// Expects the scenario to print just this trace below the heading, and then to stop.
+fn expect_stop(input: Str, trace: Str, complaint: Str, options: Str = "") {
+  stdout = "{heading}\n{trace}\n"
+  expect_run(input, options, CommandResult { exit_code: 1, stdout, stderr: "dock: {complaint}\n" })
+}
+
+// Expects the scenario to be refused before any of it runs.
+fn expect_bad_input(input: Str, complaint: Str) {
+  expect_run(input, "", CommandResult { exit_code: 2, stderr: "dock: {complaint}\n" })
+}
+
+fn expect_run(input: Str, options: Str, expected: CommandResult) {
+  with_tool(() => {
+    expect run_command("run - {options}", input: input) == expected
+  })
+}
+
 test "a scenario's whole trace" with scenarios {
   with_tool(() => {
     expect run_command("run visit") == CommandResult { stdout: visit_trace.utf8_lossy() }
@@ -68,12 +92,7 @@ test "a comment that holds another kind of line break is bad input" with scenari
     ("wait 1s\narrive # c\u{2028}expect signal go\n", 2),
     ("# café\tdock\r\narrive\r\n# c\u{c}expect signal go\r\n", 3),
   )
-  with_tool(() => {
-    expect run_command("run -", input: input) == CommandResult {
-      exit_code: 2,
-      stderr: "dock: line {number}: only LF or CR can end a comment\n",
-    }
-  })
+  expect_bad_input(input, "line {number}: only LF or CR can end a comment")
 }
 
 test "the lamp stays off when the crew finished while the door was down" with scenarios {
@@ -86,7 +105,6 @@ test "the lamp stays off when the crew finished while the door was down" with sc
     wait 200ms
     """
   trace = """
-         time  lamp  hook  signal
         0.000  > arrive
         0.000  off   off   enter   trailer 1 docks
         0.000  off   off   stop    dispatch wakes, saves visit 1 occupied, sends docked(1) [due 0.100]
@@ -103,11 +121,8 @@ test "the lamp stays off when the crew finished while the door was down" with sc
         0.300  > wait 200ms
         0.400  off   off   stop    restraint gets closed(1), saves visit 1 released, sends released(1) [due 0.500]
         0.500  off   off   go      dispatch gets released(1), saves visit 1 cleared
-    ok: every rule held
     """
-  with_tool(() => {
-    expect run_command("run -", input: input) == CommandResult { stdout: trace + "\n" }
-  })
+  expect_ok(input, trace)
 }
 
 test "a door that restarts lights the lamp only if the crew hasn't finished" with scenarios {
@@ -123,7 +138,6 @@ test "a door that restarts lights the lamp only if the crew hasn't finished" wit
     expect signal go within 200ms
     """
   trace = """
-         time  lamp  hook  signal
         0.000  > arrive
         0.000  off   off   enter   trailer 1 docks
         0.000  off   off   stop    dispatch wakes, saves visit 1 occupied, sends docked(1) [due 0.100]
@@ -145,11 +159,8 @@ test "a door that restarts lights the lamp only if the crew hasn't finished" wit
         0.300  > expect signal go within 200ms
         0.400  off   off   stop    restraint gets closed(1), saves visit 1 released, sends released(1) [due 0.500]
         0.500  off   off   go      dispatch gets released(1), saves visit 1 cleared
-    ok: every rule held
     """
-  with_tool(() => {
-    expect run_command("run -", input: input) == CommandResult { stdout: trace + "\n" }
-  })
+  expect_ok(input, trace)
 }
 
 test "a refused trailer is cleared without loading, after four messages" with scenarios {
@@ -161,7 +172,6 @@ test "a refused trailer is cleared without loading, after four messages" with sc
     leave
     """
   trace = """
-         time  lamp  hook  signal
         0.000  > lose next docked
         0.000  > arrive
         0.000  off   off   enter   trailer 1 docks
@@ -177,11 +187,8 @@ test "a refused trailer is cleared without loading, after four messages" with sc
         1.400  > leave
         1.400  off   off   go      trailer 1 leaves
         1.400  off   off   enter   dispatch wakes, saves visit 1 vacant
-    ok: every rule held
     """
-  with_tool(() => {
-    expect run_command("run -", input: input) == CommandResult { stdout: trace + "\n" }
-  })
+  expect_ok(input, trace)
 }
 
 test "a door that restarts closes a visit that was refused while it was down" with scenarios {
@@ -195,7 +202,6 @@ test "a door that restarts closes a visit that was refused while it was down" wi
     finish
     """
   trace = """
-         time  lamp  hook  signal
         0.000  > crash door before output
         0.000  > arrive
         0.000  off   off   enter   trailer 1 docks
@@ -213,13 +219,7 @@ test "a door that restarts closes a visit that was refused while it was down" wi
         0.500  off   off   go      dispatch gets released(1), saves visit 1 cleared
         0.500  > finish
     """
-  with_tool(() => {
-    expect run_command("run -", input: input) == CommandResult {
-      exit_code: 1,
-      stdout: trace + "\n",
-      stderr: "dock: line 7, at 0.500: no crew is loading\n",
-    }
-  })
+  expect_stop(input, trace, "line 7, at 0.500: no crew is loading")
 }
 
 test "a hook that's jammed off keeps the lamp off until it's freed" with scenarios {
@@ -235,7 +235,6 @@ test "a hook that's jammed off keeps the lamp off until it's freed" with scenari
     expect lamp on
     """
   trace = """
-         time  lamp  hook  signal
         0.000  > jam hook
         0.000  off   off   enter   the hook jams
         0.000  > lose next jammed
@@ -257,11 +256,8 @@ test "a hook that's jammed off keeps the lamp off until it's freed" with scenari
         1.600  > replay jammed(1)
         1.600  on    on    stop    door gets jammed(1), no change
         1.600  > expect lamp on
-    ok: every rule held
     """
-  with_tool(() => {
-    expect run_command("run -", input: input) == CommandResult { stdout: trace + "\n" }
-  })
+  expect_ok(input, trace)
 }
 
 test "a hook that's jammed on keeps the trailer from being cleared until it's freed"
@@ -278,7 +274,6 @@ test "a hook that's jammed on keeps the trailer from being cleared until it's fr
     expect signal go within 700ms
     """
   trace = """
-         time  lamp  hook  signal
         0.000  > arrive
         0.000  off   off   enter   trailer 1 docks
         0.000  off   off   stop    dispatch wakes, saves visit 1 occupied, sends docked(1) [due 0.100]
@@ -302,11 +297,8 @@ test "a hook that's jammed on keeps the trailer from being cleared until it's fr
         2.000  off   off   stop    dispatch wakes, sends docked(1) [due 2.100]
         2.100  off   off   stop    restraint gets docked(1), no change, sends released(1) [due 2.200]
         2.200  off   off   go      dispatch gets released(1), saves visit 1 cleared
-    ok: every rule held
     """
-  with_tool(() => {
-    expect run_command("run -", input: input) == CommandResult { stdout: trace + "\n" }
-  })
+  expect_ok(input, trace)
 }
 
 test "a trailer is refused for a jam, and the next one loads" with scenarios {
@@ -324,7 +316,6 @@ test "a trailer is refused for a jam, and the next one loads" with scenarios {
     expect lamp on within 200ms
     """
   trace = """
-         time  lamp  hook  signal
         0.000  > jam hook
         0.000  off   off   enter   the hook jams
         0.000  > arrive
@@ -357,11 +348,8 @@ test "a trailer is refused for a jam, and the next one loads" with scenarios {
         1.400  off   on    stop    restraint gets docked(2), saves visit 2 holding, sends hooked(2) [due 1.500]
         1.400  off   on    stop    restraint gets closed(1) from an earlier visit, no change
         1.500  on    on    stop    door gets hooked(2), saves visit 2 loading
-    ok: every rule held
     """
-  with_tool(() => {
-    expect run_command("run -", input: input) == CommandResult { stdout: trace + "\n" }
-  })
+  expect_ok(input, trace)
 }
 
 test "a hook that's freed while the restraint is down moves at its restart, and recover frees one"
@@ -384,7 +372,6 @@ test "a hook that's freed while the restraint is down moves at its restart, and 
     expect signal go within 200ms
     """
   trace = """
-         time  lamp  hook  signal
         0.000  > jam hook
         0.000  off   off   enter   the hook jams
         0.000  > arrive
@@ -420,11 +407,8 @@ test "a hook that's freed while the restraint is down moves at its restart, and 
         0.500  > expect signal go within 200ms
         0.600  off   off   stop    restraint gets docked(1), no change, sends released(1) [due 0.700]
         0.700  off   off   go      dispatch gets released(1), saves visit 1 cleared
-    ok: every rule held
     """
-  with_tool(() => {
-    expect run_command("run -", input: input) == CommandResult { stdout: trace + "\n" }
-  })
+  expect_ok(input, trace)
 }
 
 test "it's too late to refuse once a freed hook has let the lamp come on" with scenarios {
@@ -437,7 +421,6 @@ test "it's too late to refuse once a freed hook has let the lamp come on" with s
     refuse
     """
   trace = """
-         time  lamp  hook  signal
         0.000  > jam hook
         0.000  off   off   enter   the hook jams
         0.000  > arrive
@@ -451,13 +434,7 @@ test "it's too late to refuse once a freed hook has let the lamp come on" with s
        10.100  on    on    stop    door gets hooked(1), saves visit 1 loading
        10.100  > refuse
     """
-  with_tool(() => {
-    expect run_command("run - --brief", input: input) == CommandResult {
-      exit_code: 1,
-      stdout: trace + "\n",
-      stderr: "dock: line 6, at 10.100: no trailer is waiting to load\n",
-    }
-  })
+  expect_stop(input, trace, "line 6, at 10.100: no trailer is waiting to load", options: "--brief")
 }
 
 test "a hook can't be freed twice" with scenarios {
@@ -467,20 +444,13 @@ test "a hook can't be freed twice" with scenarios {
     free hook
     """
   trace = """
-         time  lamp  hook  signal
         0.000  > jam hook
         0.000  off   off   enter   the hook jams
         0.000  > free hook
         0.000  off   off   enter   the hook is freed
         0.000  > free hook
     """
-  with_tool(() => {
-    expect run_command("run -", input: input) == CommandResult {
-      exit_code: 1,
-      stdout: trace + "\n",
-      stderr: "dock: line 3, at 0.000: the hook isn't jammed\n",
-    }
-  })
+  expect_stop(input, trace, "line 3, at 0.000: the hook isn't jammed")
 }
 
 test "a line blames the jam only where the restraint would have sent released" with scenarios {
@@ -514,7 +484,6 @@ test "a finished trailer is cleared at dispatch's next question, once its hook i
     leave
     """
   trace = """
-         time  lamp  hook  signal
         0.000  > arrive
         0.000  off   off   enter   trailer 1 docks
         0.000  off   off   stop    dispatch wakes, saves visit 1 occupied, sends docked(1) [due 0.100]
@@ -546,11 +515,8 @@ test "a finished trailer is cleared at dispatch's next question, once its hook i
         3.200  > leave
         3.200  off   off   go      trailer 1 leaves
         3.200  off   off   enter   dispatch wakes, saves visit 1 vacant
-    ok: every rule held
     """
-  with_tool(() => {
-    expect run_command("run -", input: input) == CommandResult { stdout: trace + "\n" }
-  })
+  expect_ok(input, trace)
 }
 
 test "a hook that was wound off is still jammed for the next trailer" with scenarios {
@@ -571,7 +537,6 @@ test "a hook that was wound off is still jammed for the next trailer" with scena
     expect lamp on within 1s
     """
   trace = """
-         time  lamp  hook  signal
         0.000  > arrive
         0.000  off   off   enter   trailer 1 docks
         0.000  off   off   stop    dispatch wakes, saves visit 1 occupied, sends docked(1) [due 0.100]
@@ -603,11 +568,8 @@ test "a hook that was wound off is still jammed for the next trailer" with scena
         5.200  off   on    stop    the hook is freed
         5.200  > expect lamp on within 1s
         5.300  on    on    stop    door gets hooked(2), saves visit 2 loading
-    ok: every rule held
     """
-  with_tool(() => {
-    expect run_command("run - --brief", input: input) == CommandResult { stdout: trace + "\n" }
-  })
+  expect_ok(input, trace, options: "--brief")
 }
 
 test "a refused trailer is cleared once its hook is wound off" with scenarios {
@@ -623,7 +585,6 @@ test "a refused trailer is cleared once its hook is wound off" with scenarios {
     leave
     """
   trace = """
-         time  lamp  hook  signal
         0.000  > lose next hooked
         0.000  > arrive
         0.000  off   off   enter   trailer 1 docks
@@ -651,11 +612,8 @@ test "a refused trailer is cleared once its hook is wound off" with scenarios {
         3.200  > leave
         3.200  off   off   go      trailer 1 leaves
         3.200  off   off   enter   dispatch wakes, saves visit 1 vacant
-    ok: every rule held
     """
-  with_tool(() => {
-    expect run_command("run -", input: input) == CommandResult { stdout: trace + "\n" }
-  })
+  expect_ok(input, trace)
 }
 
 test "the crank works while the restraint is down" with scenarios {
@@ -674,7 +632,6 @@ test "the crank works while the restraint is down" with scenarios {
     expect signal go within 1.3s
     """
   trace = """
-         time  lamp  hook  signal
         0.000  > arrive
         0.000  off   off   enter   trailer 1 docks
         0.000  off   off   stop    dispatch wakes, saves visit 1 occupied, sends docked(1) [due 0.100]
@@ -710,11 +667,8 @@ test "the crank works while the restraint is down" with scenarios {
         4.000  off   off   stop    dispatch wakes, sends docked(1) [due 4.100]
         4.100  off   off   stop    restraint gets docked(1), no change, sends released(1) [due 4.200]
         4.200  off   off   go      dispatch gets released(1), saves visit 1 cleared
-    ok: every rule held
     """
-  with_tool(() => {
-    expect run_command("run -", input: input) == CommandResult { stdout: trace + "\n" }
-  })
+  expect_ok(input, trace)
 }
 
 test "a hook that was wound off can't jam again" with scenarios {
@@ -728,7 +682,6 @@ test "a hook that was wound off can't jam again" with scenarios {
     jam hook
     """
   trace = """
-         time  lamp  hook  signal
         0.000  > arrive
         0.000  off   off   enter   trailer 1 docks
         0.000  off   off   stop    dispatch wakes, saves visit 1 occupied, sends docked(1) [due 0.100]
@@ -746,13 +699,7 @@ test "a hook that was wound off can't jam again" with scenarios {
         2.500  off   off   stop    the hook is wound off by hand
         2.500  > jam hook
     """
-  with_tool(() => {
-    expect run_command("run - --brief", input: input) == CommandResult {
-      exit_code: 1,
-      stdout: trace + "\n",
-      stderr: "dock: line 7, at 2.500: the hook is already jammed\n",
-    }
-  })
+  expect_stop(input, trace, "line 7, at 2.500: the hook is already jammed", options: "--brief")
 }
 
 test "a hook that isn't jammed can't be wound off" with scenarios {
@@ -760,16 +707,9 @@ test "a hook that isn't jammed can't be wound off" with scenarios {
     wind hook off
     """
   trace = """
-         time  lamp  hook  signal
         0.000  > wind hook off
     """
-  with_tool(() => {
-    expect run_command("run -", input: input) == CommandResult {
-      exit_code: 1,
-      stdout: trace + "\n",
-      stderr: "dock: line 1, at 0.000: the hook isn't jammed\n",
-    }
-  })
+  expect_stop(input, trace, "line 1, at 0.000: the hook isn't jammed")
 }
 
 test "a hook that's jammed off can't be wound off" with scenarios {
@@ -778,18 +718,11 @@ test "a hook that's jammed off can't be wound off" with scenarios {
     wind hook off
     """
   trace = """
-         time  lamp  hook  signal
         0.000  > jam hook
         0.000  off   off   enter   the hook jams
         0.000  > wind hook off
     """
-  with_tool(() => {
-    expect run_command("run -", input: input) == CommandResult {
-      exit_code: 1,
-      stdout: trace + "\n",
-      stderr: "dock: line 2, at 0.000: the hook is already off\n",
-    }
-  })
+  expect_stop(input, trace, "line 2, at 0.000: the hook is already off")
 }
 
 test "the hook can't be wound off until the door has confirmed that loading is over"
@@ -822,7 +755,6 @@ test "dispatch restarts with stop if a trailer has docked unseen" with scenarios
     expect lamp on within 200ms
     """
   trace = """
-         time  lamp  hook  signal
         0.000  > crash dispatch before save
         0.000  > arrive
         0.000  off   off   enter   trailer 1 docks
@@ -835,11 +767,8 @@ test "dispatch restarts with stop if a trailer has docked unseen" with scenarios
         1.000  > expect lamp on within 200ms
         1.100  off   on    stop    restraint gets docked(1), saves visit 1 holding, sends hooked(1) [due 1.200]
         1.200  on    on    stop    door gets hooked(1), saves visit 1 loading
-    ok: every rule held
     """
-  with_tool(() => {
-    expect run_command("run -", input: input) == CommandResult { stdout: trace + "\n" }
-  })
+  expect_ok(input, trace)
 }
 
 test "dispatch restarts with go only for a trailer, and with enter only for an empty bay"
@@ -859,7 +788,6 @@ test "dispatch restarts with go only for a trailer, and with enter only for an e
     restart dispatch
     """
   trace = """
-         time  lamp  hook  signal
         0.000  > arrive
         0.000  off   off   enter   trailer 1 docks
         0.000  off   off   stop    dispatch wakes, saves visit 1 occupied, sends docked(1) [due 0.100]
@@ -890,11 +818,8 @@ test "dispatch restarts with go only for a trailer, and with enter only for an e
         0.600  off   off   enter   dispatch restarts with visit 1 vacant
         0.600  off   off   enter   trailer 2 docks
         0.600  off   off   stop    dispatch wakes, saves visit 2 occupied, sends docked(2) [due 0.700]
-    ok: every rule held
     """
-  with_tool(() => {
-    expect run_command("run -", input: input) == CommandResult { stdout: trace + "\n" }
-  })
+  expect_ok(input, trace)
 }
 
 test "faults that are still set are listed before ok: losses as given, and then crashes"
@@ -911,7 +836,6 @@ test "faults that are still set are listed before ok: losses as given, and then 
     wait 10s
     """
   trace = """
-         time  lamp  hook  signal
         0.000  > lose next jammed
         0.000  > lose next hooked
         0.000  > lose next closed
@@ -930,11 +854,8 @@ test "faults that are still set are listed before ok: losses as given, and then 
     unused: lose next jammed
     unused: crash door before save
     unused: crash restraint before send
-    ok: every rule held
     """
-  with_tool(() => {
-    expect run_command("run - --brief", input: input) == CommandResult { stdout: trace + "\n" }
-  })
+  expect_ok(input, trace, options: "--brief")
 }
 
 test "a fault that was ended or replaced isn't listed as unused" with scenarios {
@@ -946,7 +867,6 @@ test "a fault that was ended or replaced isn't listed as unused" with scenarios 
     crash dispatch before output
     """
   trace = """
-         time  lamp  hook  signal
         0.000  > lose next jammed
         0.000  > crash door before save
         0.000  > recover
@@ -955,11 +875,8 @@ test "a fault that was ended or replaced isn't listed as unused" with scenarios 
         0.000  > crash dispatch before save
         0.000  > crash dispatch before output
     unused: crash dispatch before output
-    ok: every rule held
     """
-  with_tool(() => {
-    expect run_command("run -", input: input) == CommandResult { stdout: trace + "\n" }
-  })
+  expect_ok(input, trace)
 }
 
 test "a soak, or a run that stops early, lists no unused fault" with scenarios {
@@ -1027,7 +944,6 @@ test "a line tells of a lamp or a go that a crash put out at once" with scenario
     leave
     """
   trace = """
-         time  lamp  hook  signal
         0.000  > arrive
         0.000  off   off   enter   trailer 1 docks
         0.000  off   off   stop    dispatch wakes, saves visit 1 occupied, sends docked(1) [due 0.100]
@@ -1053,11 +969,8 @@ test "a line tells of a lamp or a go that a crash put out at once" with scenario
         1.300  off   off   dark    dispatch gets released(1), saves visit 1 cleared, shows go, crashes before send
         1.500  > leave
         1.500  off   off   dark    trailer 1 leaves
-    ok: every rule held
     """
-  with_tool(() => {
-    expect run_command("run -", input: input) == CommandResult { stdout: trace + "\n" }
-  })
+  expect_ok(input, trace)
 }
 
 test "bad input runs nothing, and exits with 2" with scenarios {
@@ -1111,12 +1024,8 @@ test "a scenario with no commands is bad input" with scenarios {
 test "a time that isn't a whole number of milliseconds is refused, not rounded" with scenarios {
   command = each("wait", "expect lamp on within", "delay", "delay 0s to")
   span = each("1.5ms", "500ns", "1.0000005s", "1.0000000000001s")
-  with_tool(() => {
-    expect run_command("run -", input: "arrive\n{command} {span}\n") == CommandResult {
-      exit_code: 2,
-      stderr: "dock: line 2: expected a time in whole milliseconds, such as 250ms, 1.5s or 2h\n",
-    }
-  })
+  complaint = "line 2: expected a time in whole milliseconds, such as 250ms, 1.5s or 2h"
+  expect_bad_input("arrive\n{command} {span}\n", complaint)
 }
 
 test "waits of more than a year, or a delay of more than a day, run nothing" with scenarios {
@@ -1127,25 +1036,18 @@ test "waits of more than a year, or a delay of more than a day, run nothing" wit
     ),
     ("delay 0s to 86400001ms\narrive\n", "line 1: a delay can't be longer than one day"),
   )
-  with_tool(() => {
-    expect run_command("run -", input: input)
-      == CommandResult { exit_code: 2, stderr: "dock: {complaint}\n" }
-  })
+  expect_bad_input(input, complaint)
 }
 
 test "exactly a year and exactly a day are allowed, as are whole times in any unit" with scenarios {
   input = "delay 1d\nwait 1000000ns\nwait 1.999000000s\nexpect hook off within 31535998s\n"
   trace = """
-         time  lamp  hook  signal
         0.000  > delay 86400s to 86400s
         0.000  > wait 1ms
         0.001  > wait 1.999s
         2.000  > expect hook off within 31535998s
-    ok: every rule held
     """
-  with_tool(() => {
-    expect run_command("run -", input: input) == CommandResult { stdout: trace + "\n" }
-  })
+  expect_ok(input, trace)
 }
 
 const samples = embed "../scenarios/"
