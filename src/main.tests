@@ -4,25 +4,25 @@ import server/scenarios { CommandResult, run_command, write_file }
 const visit: [u8] = embed "../test/visit.dock"
 const visit_trace: [u8] = embed "../test/visit.trace"
 
-fn with_tool(scene: fn()) {
+pub fn with_tool(scene: fn()) {
   scenarios.run(main, autostart: false, files: [("visit", visit.utf8_lossy())], scene)
 }
 
 const heading = "     time  lamp  hook  signal"
 
 // Expects the scenario to print just this trace, between the heading and "ok".
-fn expect_ok(input: Str, trace: Str, options: Str = "") {
+pub fn expect_ok(input: Str, trace: Str, options: Str = "") {
   expect_run(input, options, CommandResult { stdout: "{heading}\n{trace}\nok: every rule held\n" })
 }
 
 // Expects the scenario to print just this trace below the heading, and then to stop.
-fn expect_stop(input: Str, trace: Str, complaint: Str, options: Str = "") {
+pub fn expect_stop(input: Str, trace: Str, complaint: Str, options: Str = "") {
   stdout = "{heading}\n{trace}\n"
   expect_run(input, options, CommandResult { exit_code: 1, stdout, stderr: "dock: {complaint}\n" })
 }
 
 // Expects the scenario to be refused before any of it runs.
-fn expect_bad_input(input: Str, complaint: Str) {
+pub fn expect_bad_input(input: Str, complaint: Str) {
   expect_run(input, "", CommandResult { exit_code: 2, stderr: "dock: {complaint}\n" })
 }
 
@@ -222,85 +222,6 @@ test "a door that restarts closes a visit that was refused while it was down" wi
   expect_stop(input, trace, "line 7, at 0.500: no crew is loading")
 }
 
-test "a hook that's jammed off keeps the lamp off until it's freed" with scenarios {
-  input = """
-    jam hook
-    lose next jammed
-    arrive
-    wait 1.5s
-    expect lamp off
-    free hook
-    expect lamp on within 100ms
-    replay jammed(1)
-    expect lamp on
-    """
-  trace = """
-        0.000  > jam hook
-        0.000  off   off   enter   the hook jams
-        0.000  > lose next jammed
-        0.000  > arrive
-        0.000  off   off   enter   trailer 1 docks
-        0.000  off   off   stop    dispatch wakes, saves visit 1 occupied, sends docked(1) [due 0.100]
-        0.000  > wait 1.5s
-        0.100  off   off   stop    restraint gets docked(1), saves visit 1 holding, sends jammed(1) [lost]
-        1.000  off   off   stop    restraint wakes, sends jammed(1) [due 1.100]
-        1.000  off   off   stop    dispatch wakes, sends docked(1) [due 1.100]
-        1.100  off   off   stop    door gets jammed(1), no change
-        1.100  off   off   stop    restraint gets docked(1), no change
-        1.500  > expect lamp off
-        1.500  > free hook
-        1.500  off   on    stop    the hook is freed
-        1.500  off   on    stop    restraint wakes, sends hooked(1) [due 1.600]
-        1.500  > expect lamp on within 100ms
-        1.600  on    on    stop    door gets hooked(1), saves visit 1 loading
-        1.600  > replay jammed(1)
-        1.600  on    on    stop    door gets jammed(1), no change
-        1.600  > expect lamp on
-    """
-  expect_ok(input, trace)
-}
-
-test "a hook that's jammed on keeps the trailer from being cleared until it's freed"
-    with scenarios {
-  input = """
-    arrive
-    wait 300ms
-    jam hook
-    finish
-    wait 1.2s
-    expect signal stop
-    free hook
-    expect hook off
-    expect signal go within 700ms
-    """
-  trace = """
-        0.000  > arrive
-        0.000  off   off   enter   trailer 1 docks
-        0.000  off   off   stop    dispatch wakes, saves visit 1 occupied, sends docked(1) [due 0.100]
-        0.000  > wait 300ms
-        0.100  off   on    stop    restraint gets docked(1), saves visit 1 holding, sends hooked(1) [due 0.200]
-        0.200  on    on    stop    door gets hooked(1), saves visit 1 loading
-        0.300  > jam hook
-        0.300  on    on    stop    the hook jams
-        0.300  > finish
-        0.300  on    on    stop    the crew finishes trailer 1
-        0.300  off   on    stop    door wakes, saves visit 1 closed, sends closed(1) [due 0.400]
-        0.300  > wait 1.2s
-        0.400  off   on    stop    restraint gets closed(1), saves visit 1 released, but the hook is jammed
-        1.000  off   on    stop    dispatch wakes, sends docked(1) [due 1.100]
-        1.100  off   on    stop    restraint gets docked(1), no change, but the hook is jammed
-        1.500  > expect signal stop
-        1.500  > free hook
-        1.500  off   off   stop    the hook is freed
-        1.500  > expect hook off
-        1.500  > expect signal go within 700ms
-        2.000  off   off   stop    dispatch wakes, sends docked(1) [due 2.100]
-        2.100  off   off   stop    restraint gets docked(1), no change, sends released(1) [due 2.200]
-        2.200  off   off   go      dispatch gets released(1), saves visit 1 cleared
-    """
-  expect_ok(input, trace)
-}
-
 test "a trailer is refused for a jam, and the next one loads" with scenarios {
   input = """
     jam hook
@@ -352,65 +273,6 @@ test "a trailer is refused for a jam, and the next one loads" with scenarios {
   expect_ok(input, trace)
 }
 
-test "a hook that's freed while the restraint is down moves at its restart, and recover frees one"
-    with scenarios {
-  input = """
-    jam hook
-    arrive
-    wait 300ms
-    crash restraint
-    free hook
-    expect hook off
-    restart restraint
-    wait 100ms
-    jam hook
-    crash dispatch
-    finish
-    wait 100ms
-    loss 100%
-    recover
-    expect signal go within 200ms
-    """
-  trace = """
-        0.000  > jam hook
-        0.000  off   off   enter   the hook jams
-        0.000  > arrive
-        0.000  off   off   enter   trailer 1 docks
-        0.000  off   off   stop    dispatch wakes, saves visit 1 occupied, sends docked(1) [due 0.100]
-        0.000  > wait 300ms
-        0.100  off   off   stop    restraint gets docked(1), saves visit 1 holding, sends jammed(1) [due 0.200]
-        0.200  off   off   stop    door gets jammed(1), no change
-        0.300  > crash restraint
-        0.300  off   off   stop    restraint crashes
-        0.300  > free hook
-        0.300  off   off   stop    the hook is freed
-        0.300  > expect hook off
-        0.300  > restart restraint
-        0.300  off   on    stop    restraint restarts with visit 1 holding
-        0.300  off   on    stop    restraint wakes, sends hooked(1) [due 0.400]
-        0.300  > wait 100ms
-        0.400  on    on    stop    door gets hooked(1), saves visit 1 loading
-        0.400  > jam hook
-        0.400  on    on    stop    the hook jams
-        0.400  > crash dispatch
-        0.400  on    on    dark    dispatch crashes
-        0.400  > finish
-        0.400  on    on    dark    the crew finishes trailer 1
-        0.400  off   on    dark    door wakes, saves visit 1 closed, sends closed(1) [due 0.500]
-        0.400  > wait 100ms
-        0.500  off   on    dark    restraint gets closed(1), saves visit 1 released, but the hook is jammed
-        0.500  > loss 100%
-        0.500  > recover
-        0.500  off   off   dark    the hook is freed
-        0.500  off   off   stop    dispatch restarts with visit 1 occupied
-        0.500  off   off   stop    dispatch wakes, sends docked(1) [due 0.600]
-        0.500  > expect signal go within 200ms
-        0.600  off   off   stop    restraint gets docked(1), no change, sends released(1) [due 0.700]
-        0.700  off   off   go      dispatch gets released(1), saves visit 1 cleared
-    """
-  expect_ok(input, trace)
-}
-
 test "it's too late to refuse once a freed hook has let the lamp come on" with scenarios {
   input = """
     jam hook
@@ -435,314 +297,6 @@ test "it's too late to refuse once a freed hook has let the lamp come on" with s
        10.100  > refuse
     """
   expect_stop(input, trace, "line 6, at 10.100: no trailer is waiting to load", options: "--brief")
-}
-
-test "a hook can't be freed twice" with scenarios {
-  input = """
-    jam hook
-    free hook
-    free hook
-    """
-  trace = """
-        0.000  > jam hook
-        0.000  off   off   enter   the hook jams
-        0.000  > free hook
-        0.000  off   off   enter   the hook is freed
-        0.000  > free hook
-    """
-  expect_stop(input, trace, "line 3, at 0.000: the hook isn't jammed")
-}
-
-test "a line blames the jam only where the restraint would have sent released" with scenarios {
-  (commands, ending) = each(
-    (
-      "crash restraint before send\nfinish\nwait 100ms",
-      "saves visit 1 released, crashes before send",
-    ),
-    ("finish\nwait 100ms\nreplay closed(1)", "restraint gets closed(1), no change"),
-    ("finish\nreplay docked(1)", "restraint gets docked(1), no change"),
-    ("finish\nwait 100ms\nreplay docked(1)", "no change, but the hook is jammed"),
-  )
-  with_tool(() => {
-    outcome = run_command("run -", input: "arrive\nwait 300ms\njam hook\n{commands}")
-    expect outcome.stdout.ends_with("{ending}\nok: every rule held\n")
-  })
-}
-
-test "a finished trailer is cleared at dispatch's next question, once its hook is wound off"
-    with scenarios {
-  input = """
-    arrive
-    wait 1s
-    jam hook
-    finish
-    wait 1.5s
-    wind hook off
-    expect hook off
-    expect signal stop
-    expect signal go within 1.3s
-    leave
-    """
-  trace = """
-        0.000  > arrive
-        0.000  off   off   enter   trailer 1 docks
-        0.000  off   off   stop    dispatch wakes, saves visit 1 occupied, sends docked(1) [due 0.100]
-        0.000  > wait 1s
-        0.100  off   on    stop    restraint gets docked(1), saves visit 1 holding, sends hooked(1) [due 0.200]
-        0.200  on    on    stop    door gets hooked(1), saves visit 1 loading
-        1.000  on    on    stop    restraint wakes, sends hooked(1) [due 1.100]
-        1.000  on    on    stop    dispatch wakes, sends docked(1) [due 1.100]
-        1.000  > jam hook
-        1.000  on    on    stop    the hook jams
-        1.000  > finish
-        1.000  on    on    stop    the crew finishes trailer 1
-        1.000  off   on    stop    door wakes, saves visit 1 closed, sends closed(1) [due 1.100]
-        1.000  > wait 1.5s
-        1.100  off   on    stop    door gets hooked(1), no change, sends closed(1) [due 1.200]
-        1.100  off   on    stop    restraint gets docked(1), no change
-        1.100  off   on    stop    restraint gets closed(1), saves visit 1 released, but the hook is jammed
-        1.200  off   on    stop    restraint gets closed(1), no change
-        2.000  off   on    stop    dispatch wakes, sends docked(1) [due 2.100]
-        2.100  off   on    stop    restraint gets docked(1), no change, but the hook is jammed
-        2.500  > wind hook off
-        2.500  off   off   stop    the hook is wound off by hand
-        2.500  > expect hook off
-        2.500  > expect signal stop
-        2.500  > expect signal go within 1.3s
-        3.000  off   off   stop    dispatch wakes, sends docked(1) [due 3.100]
-        3.100  off   off   stop    restraint gets docked(1), no change, sends released(1) [due 3.200]
-        3.200  off   off   go      dispatch gets released(1), saves visit 1 cleared
-        3.200  > leave
-        3.200  off   off   go      trailer 1 leaves
-        3.200  off   off   enter   dispatch wakes, saves visit 1 vacant
-    """
-  expect_ok(input, trace)
-}
-
-test "a hook that was wound off is still jammed for the next trailer" with scenarios {
-  input = """
-    arrive
-    arrive
-    wait 1s
-    jam hook
-    finish
-    wait 1.5s
-    wind hook off
-    expect signal go within 1.3s
-    leave
-    wait 2s
-    expect hook off
-    expect lamp off
-    free hook
-    expect lamp on within 1s
-    """
-  trace = """
-        0.000  > arrive
-        0.000  off   off   enter   trailer 1 docks
-        0.000  off   off   stop    dispatch wakes, saves visit 1 occupied, sends docked(1) [due 0.100]
-        0.000  > arrive
-        0.000  > wait 1s
-        0.100  off   on    stop    restraint gets docked(1), saves visit 1 holding, sends hooked(1) [due 0.200]
-        0.200  on    on    stop    door gets hooked(1), saves visit 1 loading
-        1.000  > jam hook
-        1.000  on    on    stop    the hook jams
-        1.000  > finish
-        1.000  on    on    stop    the crew finishes trailer 1
-        1.000  off   on    stop    door wakes, saves visit 1 closed, sends closed(1) [due 1.100]
-        1.000  > wait 1.5s
-        1.100  off   on    stop    restraint gets closed(1), saves visit 1 released, but the hook is jammed
-        2.500  > wind hook off
-        2.500  off   off   stop    the hook is wound off by hand
-        2.500  > expect signal go within 1.3s
-        3.200  off   off   go      dispatch gets released(1), saves visit 1 cleared
-        3.200  > leave
-        3.200  off   off   go      trailer 1 leaves
-        3.200  off   off   enter   dispatch wakes, saves visit 1 vacant
-        3.200  off   off   enter   trailer 2 docks
-        3.200  off   off   stop    dispatch wakes, saves visit 2 occupied, sends docked(2) [due 3.300]
-        3.200  > wait 2s
-        3.300  off   off   stop    restraint gets docked(2), saves visit 2 holding, sends jammed(2) [due 3.400]
-        5.200  > expect hook off
-        5.200  > expect lamp off
-        5.200  > free hook
-        5.200  off   on    stop    the hook is freed
-        5.200  > expect lamp on within 1s
-        5.300  on    on    stop    door gets hooked(2), saves visit 2 loading
-    """
-  expect_ok(input, trace, options: "--brief")
-}
-
-test "a refused trailer is cleared once its hook is wound off" with scenarios {
-  input = """
-    lose next hooked
-    arrive
-    wait 100ms
-    jam hook
-    refuse
-    wait 2s
-    wind hook off
-    expect signal go within 1.4s
-    leave
-    """
-  trace = """
-        0.000  > lose next hooked
-        0.000  > arrive
-        0.000  off   off   enter   trailer 1 docks
-        0.000  off   off   stop    dispatch wakes, saves visit 1 occupied, sends docked(1) [due 0.100]
-        0.000  > wait 100ms
-        0.100  off   on    stop    restraint gets docked(1), saves visit 1 holding, sends hooked(1) [lost]
-        0.100  > jam hook
-        0.100  off   on    stop    the hook jams
-        0.100  > refuse
-        0.100  off   on    stop    the crew refuses trailer 1
-        0.100  > wait 2s
-        1.000  off   on    stop    restraint wakes, sends hooked(1) [due 1.100]
-        1.000  off   on    stop    dispatch wakes, sends docked(1) [due 1.100]
-        1.100  off   on    stop    door gets hooked(1), saves visit 1 closed, sends closed(1) [due 1.200]
-        1.100  off   on    stop    restraint gets docked(1), no change
-        1.200  off   on    stop    restraint gets closed(1), saves visit 1 released, but the hook is jammed
-        2.000  off   on    stop    dispatch wakes, sends docked(1) [due 2.100]
-        2.100  off   on    stop    restraint gets docked(1), no change, but the hook is jammed
-        2.100  > wind hook off
-        2.100  off   off   stop    the hook is wound off by hand
-        2.100  > expect signal go within 1.4s
-        3.000  off   off   stop    dispatch wakes, sends docked(1) [due 3.100]
-        3.100  off   off   stop    restraint gets docked(1), no change, sends released(1) [due 3.200]
-        3.200  off   off   go      dispatch gets released(1), saves visit 1 cleared
-        3.200  > leave
-        3.200  off   off   go      trailer 1 leaves
-        3.200  off   off   enter   dispatch wakes, saves visit 1 vacant
-    """
-  expect_ok(input, trace)
-}
-
-test "the crank works while the restraint is down" with scenarios {
-  input = """
-    arrive
-    wait 1s
-    jam hook
-    finish
-    wait 1.5s
-    crash restraint
-    wind hook off
-    wait 1s
-    expect signal stop
-    restart restraint
-    expect hook off
-    expect signal go within 1.3s
-    """
-  trace = """
-        0.000  > arrive
-        0.000  off   off   enter   trailer 1 docks
-        0.000  off   off   stop    dispatch wakes, saves visit 1 occupied, sends docked(1) [due 0.100]
-        0.000  > wait 1s
-        0.100  off   on    stop    restraint gets docked(1), saves visit 1 holding, sends hooked(1) [due 0.200]
-        0.200  on    on    stop    door gets hooked(1), saves visit 1 loading
-        1.000  on    on    stop    restraint wakes, sends hooked(1) [due 1.100]
-        1.000  on    on    stop    dispatch wakes, sends docked(1) [due 1.100]
-        1.000  > jam hook
-        1.000  on    on    stop    the hook jams
-        1.000  > finish
-        1.000  on    on    stop    the crew finishes trailer 1
-        1.000  off   on    stop    door wakes, saves visit 1 closed, sends closed(1) [due 1.100]
-        1.000  > wait 1.5s
-        1.100  off   on    stop    door gets hooked(1), no change, sends closed(1) [due 1.200]
-        1.100  off   on    stop    restraint gets docked(1), no change
-        1.100  off   on    stop    restraint gets closed(1), saves visit 1 released, but the hook is jammed
-        1.200  off   on    stop    restraint gets closed(1), no change
-        2.000  off   on    stop    dispatch wakes, sends docked(1) [due 2.100]
-        2.100  off   on    stop    restraint gets docked(1), no change, but the hook is jammed
-        2.500  > crash restraint
-        2.500  off   on    stop    restraint crashes
-        2.500  > wind hook off
-        2.500  off   off   stop    the hook is wound off by hand
-        2.500  > wait 1s
-        3.000  off   off   stop    dispatch wakes, sends docked(1) [due 3.100]
-        3.100  off   off   stop    restraint is down, and misses docked(1)
-        3.500  > expect signal stop
-        3.500  > restart restraint
-        3.500  off   off   stop    restraint restarts with visit 1 released
-        3.500  > expect hook off
-        3.500  > expect signal go within 1.3s
-        4.000  off   off   stop    dispatch wakes, sends docked(1) [due 4.100]
-        4.100  off   off   stop    restraint gets docked(1), no change, sends released(1) [due 4.200]
-        4.200  off   off   go      dispatch gets released(1), saves visit 1 cleared
-    """
-  expect_ok(input, trace)
-}
-
-test "a hook that was wound off can't jam again" with scenarios {
-  input = """
-    arrive
-    wait 1s
-    jam hook
-    finish
-    wait 1.5s
-    wind hook off
-    jam hook
-    """
-  trace = """
-        0.000  > arrive
-        0.000  off   off   enter   trailer 1 docks
-        0.000  off   off   stop    dispatch wakes, saves visit 1 occupied, sends docked(1) [due 0.100]
-        0.000  > wait 1s
-        0.100  off   on    stop    restraint gets docked(1), saves visit 1 holding, sends hooked(1) [due 0.200]
-        0.200  on    on    stop    door gets hooked(1), saves visit 1 loading
-        1.000  > jam hook
-        1.000  on    on    stop    the hook jams
-        1.000  > finish
-        1.000  on    on    stop    the crew finishes trailer 1
-        1.000  off   on    stop    door wakes, saves visit 1 closed, sends closed(1) [due 1.100]
-        1.000  > wait 1.5s
-        1.100  off   on    stop    restraint gets closed(1), saves visit 1 released, but the hook is jammed
-        2.500  > wind hook off
-        2.500  off   off   stop    the hook is wound off by hand
-        2.500  > jam hook
-    """
-  expect_stop(input, trace, "line 7, at 2.500: the hook is already jammed", options: "--brief")
-}
-
-test "a hook that isn't jammed can't be wound off" with scenarios {
-  input = """
-    wind hook off
-    """
-  trace = """
-        0.000  > wind hook off
-    """
-  expect_stop(input, trace, "line 1, at 0.000: the hook isn't jammed")
-}
-
-test "a hook that's jammed off can't be wound off" with scenarios {
-  input = """
-    jam hook
-    wind hook off
-    """
-  trace = """
-        0.000  > jam hook
-        0.000  off   off   enter   the hook jams
-        0.000  > wind hook off
-    """
-  expect_stop(input, trace, "line 2, at 0.000: the hook is already off")
-}
-
-test "the hook can't be wound off until the door has confirmed that loading is over"
-    with scenarios {
-  commands = each(
-    "wait 100ms\njam hook",  // `hooked` is on its way to the door.
-    "wait 100ms\njam hook\nrefuse",
-    "wait 1s\njam hook",  // A forklift is inside.
-    "wait 1s\njam hook\ncrash door",
-    "wait 1s\njam hook\ncrash door\nfinish",
-    "wait 1s\njam hook\ncrash door before send\nfinish",
-    "lose next hooked\nwait 100ms\njam hook\ncrash restraint\nrefuse\nwait 10s",
-    "wait 1.5s\njam hook\ncrash restraint\ncrash door before send\nfinish\nrestart door\nwait 10s",
-    "wait 1s\nfinish\nwait 1s\nleave\narrive\nwait 1s\njam hook\nreplay closed(1)",
-  )
-  with_tool(() => {
-    outcome = run_command("run -", input: "arrive\n{commands}\nwind hook off")
-    expect outcome.exit_code == 1 and outcome.stdout.ends_with("> wind hook off\n")
-    expect outcome.stderr.ends_with(": the door hasn't confirmed that loading is over\n")
-  })
 }
 
 test "dispatch restarts with stop if a trailer has docked unseen" with scenarios {
