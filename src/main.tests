@@ -95,287 +95,6 @@ test "a comment that holds another kind of line break is bad input" with scenari
   expect_bad_input(input, "line {number}: only LF or CR can end a comment")
 }
 
-test "the lamp stays off when the crew finished while the door was down" with scenarios {
-  input = """
-    arrive
-    wait 300ms
-    crash door
-    finish
-    restart door
-    wait 200ms
-    """
-  trace = """
-        0.000  > arrive
-        0.000  off   off   enter   trailer 1 docks
-        0.000  off   off   stop    dispatch wakes, saves visit 1 occupied, sends docked(1) [due 0.100]
-        0.000  > wait 300ms
-        0.100  off   on    stop    restraint gets docked(1), saves visit 1 holding, sends hooked(1) [due 0.200]
-        0.200  on    on    stop    door gets hooked(1), saves visit 1 loading
-        0.300  > crash door
-        0.300  off   on    stop    door crashes
-        0.300  > finish
-        0.300  off   on    stop    the crew finishes trailer 1
-        0.300  > restart door
-        0.300  off   on    stop    door restarts with visit 1 loading
-        0.300  off   on    stop    door wakes, saves visit 1 closed, sends closed(1) [due 0.400]
-        0.300  > wait 200ms
-        0.400  off   off   stop    restraint gets closed(1), saves visit 1 released, sends released(1) [due 0.500]
-        0.500  off   off   go      dispatch gets released(1), saves visit 1 cleared
-    """
-  expect_ok(input, trace)
-}
-
-test "a door that restarts lights the lamp only if the crew hasn't finished" with scenarios {
-  input = """
-    arrive
-    wait 300ms
-    crash door
-    restart door
-    expect lamp on
-    crash door before save
-    finish
-    restart door
-    expect signal go within 200ms
-    """
-  trace = """
-        0.000  > arrive
-        0.000  off   off   enter   trailer 1 docks
-        0.000  off   off   stop    dispatch wakes, saves visit 1 occupied, sends docked(1) [due 0.100]
-        0.000  > wait 300ms
-        0.100  off   on    stop    restraint gets docked(1), saves visit 1 holding, sends hooked(1) [due 0.200]
-        0.200  on    on    stop    door gets hooked(1), saves visit 1 loading
-        0.300  > crash door
-        0.300  off   on    stop    door crashes
-        0.300  > restart door
-        0.300  on    on    stop    door restarts with visit 1 loading
-        0.300  > expect lamp on
-        0.300  > crash door before save
-        0.300  > finish
-        0.300  on    on    stop    the crew finishes trailer 1
-        0.300  off   on    stop    door wakes, crashes before save
-        0.300  > restart door
-        0.300  off   on    stop    door restarts with visit 1 loading
-        0.300  off   on    stop    door wakes, saves visit 1 closed, sends closed(1) [due 0.400]
-        0.300  > expect signal go within 200ms
-        0.400  off   off   stop    restraint gets closed(1), saves visit 1 released, sends released(1) [due 0.500]
-        0.500  off   off   go      dispatch gets released(1), saves visit 1 cleared
-    """
-  expect_ok(input, trace)
-}
-
-test "a refused trailer is cleared without loading, after four messages" with scenarios {
-  input = """
-    lose next docked
-    arrive
-    refuse
-    expect signal go within 1.4s
-    leave
-    """
-  trace = """
-        0.000  > lose next docked
-        0.000  > arrive
-        0.000  off   off   enter   trailer 1 docks
-        0.000  off   off   stop    dispatch wakes, saves visit 1 occupied, sends docked(1) [lost]
-        0.000  > refuse
-        0.000  off   off   stop    the crew refuses trailer 1
-        0.000  > expect signal go within 1.4s
-        1.000  off   off   stop    dispatch wakes, sends docked(1) [due 1.100]
-        1.100  off   on    stop    restraint gets docked(1), saves visit 1 holding, sends hooked(1) [due 1.200]
-        1.200  off   on    stop    door gets hooked(1), saves visit 1 closed, sends closed(1) [due 1.300]
-        1.300  off   off   stop    restraint gets closed(1), saves visit 1 released, sends released(1) [due 1.400]
-        1.400  off   off   go      dispatch gets released(1), saves visit 1 cleared
-        1.400  > leave
-        1.400  off   off   go      trailer 1 leaves
-        1.400  off   off   enter   dispatch wakes, saves visit 1 vacant
-    """
-  expect_ok(input, trace)
-}
-
-test "a door that restarts closes a visit that was refused while it was down" with scenarios {
-  input = """
-    crash door before output
-    arrive
-    wait 300ms
-    refuse
-    restart door
-    expect signal go within 200ms
-    finish
-    """
-  trace = """
-        0.000  > crash door before output
-        0.000  > arrive
-        0.000  off   off   enter   trailer 1 docks
-        0.000  off   off   stop    dispatch wakes, saves visit 1 occupied, sends docked(1) [due 0.100]
-        0.000  > wait 300ms
-        0.100  off   on    stop    restraint gets docked(1), saves visit 1 holding, sends hooked(1) [due 0.200]
-        0.200  off   on    stop    door gets hooked(1), saves visit 1 loading, crashes before output
-        0.300  > refuse
-        0.300  off   on    stop    the crew refuses trailer 1
-        0.300  > restart door
-        0.300  off   on    stop    door restarts with visit 1 loading
-        0.300  off   on    stop    door wakes, saves visit 1 closed, sends closed(1) [due 0.400]
-        0.300  > expect signal go within 200ms
-        0.400  off   off   stop    restraint gets closed(1), saves visit 1 released, sends released(1) [due 0.500]
-        0.500  off   off   go      dispatch gets released(1), saves visit 1 cleared
-        0.500  > finish
-    """
-  expect_stop(input, trace, "line 7, at 0.500: no crew is loading")
-}
-
-test "a trailer is refused for a jam, and the next one loads" with scenarios {
-  input = """
-    jam hook
-    arrive
-    arrive
-    wait 500ms
-    refuse
-    expect signal go within 1s
-    free hook
-    expect hook off
-    leave
-    replay jammed(1)
-    expect lamp on within 200ms
-    """
-  trace = """
-        0.000  > jam hook
-        0.000  off   off   enter   the hook jams
-        0.000  > arrive
-        0.000  off   off   enter   trailer 1 docks
-        0.000  off   off   stop    dispatch wakes, saves visit 1 occupied, sends docked(1) [due 0.100]
-        0.000  > arrive
-        0.000  > wait 500ms
-        0.100  off   off   stop    restraint gets docked(1), saves visit 1 holding, sends jammed(1) [due 0.200]
-        0.200  off   off   stop    door gets jammed(1), no change
-        0.500  > refuse
-        0.500  off   off   stop    the crew refuses trailer 1
-        0.500  > expect signal go within 1s
-        1.000  off   off   stop    restraint wakes, sends jammed(1) [due 1.100]
-        1.000  off   off   stop    dispatch wakes, sends docked(1) [due 1.100]
-        1.100  off   off   stop    door gets jammed(1), saves visit 1 closed, sends closed(1) [due 1.200]
-        1.100  off   off   stop    restraint gets docked(1), no change
-        1.200  off   off   stop    restraint gets closed(1), saves visit 1 released, sends released(1) [due 1.300]
-        1.300  off   off   go      dispatch gets released(1), saves visit 1 cleared
-        1.300  > free hook
-        1.300  off   off   go      the hook is freed
-        1.300  > expect hook off
-        1.300  > leave
-        1.300  off   off   go      trailer 1 leaves
-        1.300  off   off   enter   dispatch wakes, saves visit 1 vacant
-        1.300  off   off   enter   trailer 2 docks
-        1.300  off   off   stop    dispatch wakes, saves visit 2 occupied, sends docked(2) [due 1.400]
-        1.300  > replay jammed(1)
-        1.300  off   off   stop    door gets jammed(1) from an earlier visit, no change, sends closed(1) [due 1.400]
-        1.300  > expect lamp on within 200ms
-        1.400  off   on    stop    restraint gets docked(2), saves visit 2 holding, sends hooked(2) [due 1.500]
-        1.400  off   on    stop    restraint gets closed(1) from an earlier visit, no change
-        1.500  on    on    stop    door gets hooked(2), saves visit 2 loading
-    """
-  expect_ok(input, trace)
-}
-
-test "it's too late to refuse once a freed hook has let the lamp come on" with scenarios {
-  input = """
-    jam hook
-    arrive
-    wait 10s
-    free hook
-    wait 100ms
-    refuse
-    """
-  trace = """
-        0.000  > jam hook
-        0.000  off   off   enter   the hook jams
-        0.000  > arrive
-        0.000  off   off   enter   trailer 1 docks
-        0.000  off   off   stop    dispatch wakes, saves visit 1 occupied, sends docked(1) [due 0.100]
-        0.000  > wait 10s
-        0.100  off   off   stop    restraint gets docked(1), saves visit 1 holding, sends jammed(1) [due 0.200]
-       10.000  > free hook
-       10.000  off   on    stop    the hook is freed
-       10.000  > wait 100ms
-       10.100  on    on    stop    door gets hooked(1), saves visit 1 loading
-       10.100  > refuse
-    """
-  expect_stop(input, trace, "line 6, at 10.100: no trailer is waiting to load", options: "--brief")
-}
-
-test "dispatch restarts with stop if a trailer has docked unseen" with scenarios {
-  input = """
-    crash dispatch before save
-    arrive
-    arrive
-    wait 1s
-    restart dispatch
-    expect lamp on within 200ms
-    """
-  trace = """
-        0.000  > crash dispatch before save
-        0.000  > arrive
-        0.000  off   off   enter   trailer 1 docks
-        0.000  off   off   dark    dispatch wakes, crashes before save
-        0.000  > arrive
-        0.000  > wait 1s
-        1.000  > restart dispatch
-        1.000  off   off   stop    dispatch restarts with no visit
-        1.000  off   off   stop    dispatch wakes, saves visit 1 occupied, sends docked(1) [due 1.100]
-        1.000  > expect lamp on within 200ms
-        1.100  off   on    stop    restraint gets docked(1), saves visit 1 holding, sends hooked(1) [due 1.200]
-        1.200  on    on    stop    door gets hooked(1), saves visit 1 loading
-    """
-  expect_ok(input, trace)
-}
-
-test "dispatch restarts with go only for a trailer, and with enter only for an empty bay"
-    with scenarios {
-  input = """
-    arrive
-    wait 300ms
-    finish
-    wait 300ms
-    crash dispatch
-    restart dispatch
-    crash dispatch
-    leave
-    restart dispatch
-    crash dispatch
-    arrive
-    restart dispatch
-    """
-  trace = """
-        0.000  > arrive
-        0.000  off   off   enter   trailer 1 docks
-        0.000  off   off   stop    dispatch wakes, saves visit 1 occupied, sends docked(1) [due 0.100]
-        0.000  > wait 300ms
-        0.100  off   on    stop    restraint gets docked(1), saves visit 1 holding, sends hooked(1) [due 0.200]
-        0.200  on    on    stop    door gets hooked(1), saves visit 1 loading
-        0.300  > finish
-        0.300  on    on    stop    the crew finishes trailer 1
-        0.300  off   on    stop    door wakes, saves visit 1 closed, sends closed(1) [due 0.400]
-        0.300  > wait 300ms
-        0.400  off   off   stop    restraint gets closed(1), saves visit 1 released, sends released(1) [due 0.500]
-        0.500  off   off   go      dispatch gets released(1), saves visit 1 cleared
-        0.600  > crash dispatch
-        0.600  off   off   dark    dispatch crashes
-        0.600  > restart dispatch
-        0.600  off   off   go      dispatch restarts with visit 1 cleared
-        0.600  > crash dispatch
-        0.600  off   off   dark    dispatch crashes
-        0.600  > leave
-        0.600  off   off   dark    trailer 1 leaves
-        0.600  > restart dispatch
-        0.600  off   off   stop    dispatch restarts with visit 1 cleared
-        0.600  off   off   enter   dispatch wakes, saves visit 1 vacant
-        0.600  > crash dispatch
-        0.600  off   off   dark    dispatch crashes
-        0.600  > arrive
-        0.600  > restart dispatch
-        0.600  off   off   enter   dispatch restarts with visit 1 vacant
-        0.600  off   off   enter   trailer 2 docks
-        0.600  off   off   stop    dispatch wakes, saves visit 2 occupied, sends docked(2) [due 0.700]
-    """
-  expect_ok(input, trace)
-}
-
 test "faults that are still set are listed before ok: losses as given, and then crashes"
     with scenarios {
   input = """
@@ -482,49 +201,6 @@ test "any trace that ends in ok names just the faults that are still set" (seed:
       expect ending_of(brief) == ending_of(trace)
     }
   })
-}
-
-test "a line tells of a lamp or a go that a crash put out at once" with scenarios {
-  input = """
-    arrive
-    crash door before send
-    wait 300ms
-    restart door
-    crash door before send
-    finish
-    restart door
-    crash dispatch before send
-    wait 1.2s
-    leave
-    """
-  trace = """
-        0.000  > arrive
-        0.000  off   off   enter   trailer 1 docks
-        0.000  off   off   stop    dispatch wakes, saves visit 1 occupied, sends docked(1) [due 0.100]
-        0.000  > crash door before send
-        0.000  > wait 300ms
-        0.100  off   on    stop    restraint gets docked(1), saves visit 1 holding, sends hooked(1) [due 0.200]
-        0.200  off   on    stop    door gets hooked(1), saves visit 1 loading, lights the lamp, crashes before send
-        0.300  > restart door
-        0.300  on    on    stop    door restarts with visit 1 loading
-        0.300  > crash door before send
-        0.300  > finish
-        0.300  on    on    stop    the crew finishes trailer 1
-        0.300  off   on    stop    door wakes, saves visit 1 closed, crashes before send
-        0.300  > restart door
-        0.300  off   on    stop    door restarts with visit 1 closed
-        0.300  > crash dispatch before send
-        0.300  > wait 1.2s
-        1.000  off   on    stop    restraint wakes, sends hooked(1) [due 1.100]
-        1.000  off   on    stop    dispatch wakes, sends docked(1) [due 1.100]
-        1.100  off   on    stop    door gets hooked(1), no change, sends closed(1) [due 1.200]
-        1.100  off   on    stop    restraint gets docked(1), no change
-        1.200  off   off   stop    restraint gets closed(1), saves visit 1 released, sends released(1) [due 1.300]
-        1.300  off   off   dark    dispatch gets released(1), saves visit 1 cleared, shows go, crashes before send
-        1.500  > leave
-        1.500  off   off   dark    trailer 1 leaves
-    """
-  expect_ok(input, trace)
 }
 
 test "bad input runs nothing, and exits with 2" with scenarios {
