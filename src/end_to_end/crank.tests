@@ -277,3 +277,125 @@ test "the hook can't be wound off until the door has confirmed that loading is o
     expect outcome.stderr.ends_with(": the door hasn't confirmed that loading is over\n")
   })
 }
+
+test "a release that a crash and then a jam held back goes out after a winding" with scenarios {
+  input = """
+    arrive
+    wait 300ms
+    jam hook
+    crash restraint before send
+    finish
+    wait 100ms
+    restart restraint
+    replay closed(1)
+    replay docked(1)
+    wind hook off
+    replay docked(1)
+    expect signal go within 100ms
+    """
+  trace = """
+        0.000  > arrive
+        0.000  off   off   enter   trailer 1 docks
+        0.000  off   off   stop    dispatch wakes, saves visit 1 occupied, sends docked(1) [due 0.100]
+        0.000  > wait 300ms
+        0.100  off   on    stop    restraint gets docked(1), saves visit 1 holding, sends hooked(1) [due 0.200]
+        0.200  on    on    stop    door gets hooked(1), saves visit 1 loading
+        0.300  > jam hook
+        0.300  on    on    stop    the hook jams
+        0.300  > crash restraint before send
+        0.300  > finish
+        0.300  on    on    stop    the crew finishes trailer 1
+        0.300  off   on    stop    door wakes, saves visit 1 closed, sends closed(1) [due 0.400]
+        0.300  > wait 100ms
+        0.400  off   on    stop    restraint gets closed(1), saves visit 1 released, crashes before send
+        0.400  > restart restraint
+        0.400  off   on    stop    restraint restarts with visit 1 released
+        0.400  > replay closed(1)
+        0.400  off   on    stop    restraint gets closed(1), no change
+        0.400  > replay docked(1)
+        0.400  off   on    stop    restraint gets docked(1), no change, but the hook is jammed
+        0.400  > wind hook off
+        0.400  off   off   stop    the hook is wound off by hand
+        0.400  > replay docked(1)
+        0.400  off   off   stop    restraint gets docked(1), no change, sends released(1) [due 0.500]
+        0.400  > expect signal go within 100ms
+        0.500  off   off   go      dispatch gets released(1), saves visit 1 cleared
+    """
+  expect_ok(input, trace)
+}
+
+test "a repair puts a wound hook back on until the restraint hears closed" with scenarios {
+  input = """
+    arrive
+    wait 300ms
+    jam hook
+    lose next closed
+    finish
+    wind hook off
+    wait 750ms
+    free hook
+    expect hook on
+    expect signal go within 1.3s
+    """
+  trace = """
+        0.000  > arrive
+        0.000  off   off   enter   trailer 1 docks
+        0.000  off   off   stop    dispatch wakes, saves visit 1 occupied, sends docked(1) [due 0.100]
+        0.000  > wait 300ms
+        0.100  off   on    stop    restraint gets docked(1), saves visit 1 holding, sends hooked(1) [due 0.200]
+        0.200  on    on    stop    door gets hooked(1), saves visit 1 loading
+        0.300  > jam hook
+        0.300  on    on    stop    the hook jams
+        0.300  > lose next closed
+        0.300  > finish
+        0.300  on    on    stop    the crew finishes trailer 1
+        0.300  off   on    stop    door wakes, saves visit 1 closed, sends closed(1) [lost]
+        0.300  > wind hook off
+        0.300  off   off   stop    the hook is wound off by hand
+        0.300  > wait 750ms
+        1.000  off   off   stop    restraint wakes, sends jammed(1) [due 1.100]
+        1.000  off   off   stop    dispatch wakes, sends docked(1) [due 1.100]
+        1.050  > free hook
+        1.050  off   on    stop    the hook is freed
+        1.050  off   on    stop    restraint wakes, sends hooked(1) [due 1.150]
+        1.050  > expect hook on
+        1.050  > expect signal go within 1.3s
+        1.100  off   on    stop    door gets jammed(1), no change, sends closed(1) [due 1.200]
+        1.100  off   on    stop    restraint gets docked(1), no change
+        1.150  off   on    stop    door gets hooked(1), no change, sends closed(1) [due 1.250]
+        1.200  off   off   stop    restraint gets closed(1), saves visit 1 released, sends released(1) [due 1.300]
+        1.250  off   off   stop    restraint gets closed(1), no change
+        1.300  off   off   go      dispatch gets released(1), saves visit 1 cleared
+    """
+  expect_ok(input, trace)
+}
+
+test "a door that saved its closing but crashed before sending hasn't confirmed" with scenarios {
+  input = """
+    arrive
+    wait 300ms
+    jam hook
+    crash door before send
+    finish
+    restart door
+    wind hook off
+    """
+  trace = """
+        0.000  > arrive
+        0.000  off   off   enter   trailer 1 docks
+        0.000  off   off   stop    dispatch wakes, saves visit 1 occupied, sends docked(1) [due 0.100]
+        0.000  > wait 300ms
+        0.100  off   on    stop    restraint gets docked(1), saves visit 1 holding, sends hooked(1) [due 0.200]
+        0.200  on    on    stop    door gets hooked(1), saves visit 1 loading
+        0.300  > jam hook
+        0.300  on    on    stop    the hook jams
+        0.300  > crash door before send
+        0.300  > finish
+        0.300  on    on    stop    the crew finishes trailer 1
+        0.300  off   on    stop    door wakes, saves visit 1 closed, crashes before send
+        0.300  > restart door
+        0.300  off   on    stop    door restarts with visit 1 closed
+        0.300  > wind hook off
+    """
+  expect_stop(input, trace, "line 7, at 0.300: the door hasn't confirmed that loading is over")
+}

@@ -1,5 +1,5 @@
 // The `random` and `soak` jobs.
-import server/scenarios { run_command }
+import server/scenarios { CommandResult, run_command }
 import /src/main { with_tool }
 
 test "the commands in a random trace make a scenario with the same trace" with scenarios {
@@ -51,5 +51,24 @@ test "a soak's rows for refusals and jams follow the one for loaded trailers" wi
   with_tool(() => {
     labels = run_command("soak --runs 1").stdout.lines().map(line => line[15..])
     expect labels[1..4] == ["trailers loaded and left", "trailers refused and left", "hook jams"]
+  })
+}
+
+test "a soak's whole report" with scenarios {
+  report = """
+            3,349  steps checked
+               41  trailers loaded and left
+               19  trailers refused and left
+               93  hook jams
+              797  messages sent
+              181    lost by the network
+               35    repeated by the network
+              163  arrivals from an earlier visit
+              252  crashes
+               39    partway through a decision
+    ok: every rule held
+    """
+  with_tool(() => {
+    expect run_command("soak --runs 20") == CommandResult { stdout: report + "\n" }
   })
 }
