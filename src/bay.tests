@@ -1,15 +1,10 @@
+import ./helpers { play }
 import ./protocol { Kind, Node }
-
-// Applies an event, and then delivers each message that follows from it.
-fn Bay.play(edit self, event: Event) {
-  var next = @apply(event)
-  while next is some(message) { next = @apply(:deliver(message)) }
-}
 
 test "the network can't invent a message" {
   var bay = Bay.new()
-  bay.play(:dock)
-  bay.play(:wake(:dispatch))
+  play(edit bay, :dock)
+  play(edit bay, :wake(:dispatch))
   expect bay.allows(:deliver(Message { kind: :hooked, visit: 1 }))
   expect not bay.allows(:deliver(Message { kind: :closed, visit: 1 }))
 }
@@ -28,14 +23,14 @@ test "the last trailer's messages change nothing at any point of a visit, even a
     :wake(:dispatch),
   ]
   var bay = Bay.new()
-  for event in events { bay.play(event) }
-  for event in events[..each(0..=events.size)] { bay.play(event) }
+  for event in events { play(edit bay, event) }
+  for event in events[..each(0..=events.size)] { play(edit bay, event) }
   for node in Node.all {
-    bay.play(:crash(node))
-    bay.play(:restart(node))
+    play(edit bay, :crash(node))
+    play(edit bay, :restart(node))
   }
 
   before = bay.site
-  bay.play(:deliver(Message { kind: each(Kind.all), visit: 1 }))
+  play(edit bay, :deliver(Message { kind: each(Kind.all), visit: 1 }))
   expect bay.site == before
 }

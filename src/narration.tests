@@ -1,5 +1,4 @@
-import ./simulator { Simulator, Trace }
-import ./storm
+import ./helpers { record_storm }
 
 // The real controllers never give these verdicts, so no run of the command shows their words.
 test explain {
@@ -13,20 +12,10 @@ test seconds {
   1h   => "3600.000"
 }
 
-type Recorder { steps: List<Step> = [] }
-
-Recorder is Trace {
-  fn command(self, _at: Duration, _command: Command) {}
-  fn step(edit self, _at: Duration, step: Step, _arrivals: [Duration]) { @steps.push(step) }
-}
-
 test "a line has words for a lamp or a go just if it was acted on and its column hides it" (
   seed: u64,
 ) {
-  var simulation = Simulator.new(seed), recorder = Recorder {}
-  with Trace = edit recorder { storm.run(edit simulation, seed, trailers: 4) }
-
-  for step in recorder.steps {
+  for step in record_storm(seed, trailers: 4).steps {
     line = step_line(0s, step, []) else ""
     columns = line.words().list()
     lets_crew_in = step.after.allows(:finish) and not step.before.allows(:finish)

@@ -1,13 +1,7 @@
+import ./helpers { Recorder }
 import ./site { CrashPoint }
 
-type Unread {}
-
-Unread is Trace {
-  fn command(self, _at: Duration, _command: Command) {}
-  fn step(self, _at: Duration, _step: Step, _arrivals: [Duration]) {}
-}
-
-with Trace = Unread {}
+with Trace = Recorder {}
 
 fn after(commands: [Command]) -> Simulator {
   var simulator = Simulator.new(1)

@@ -1,20 +1,16 @@
-// Applies an event, and then delivers each message that follows from it.
-fn Site.play(edit self, event: Event) {
-  var next = @apply(event)
-  while next is some(message) { next = @apply(:deliver(message)) }
-}
+import ./helpers { play }
 
 fn loading_site() -> Site {
   var site = Site {}
-  site.play(:dock)
-  site.play(:wake(:dispatch))
+  play(edit site, :dock)
+  play(edit site, :wake(:dispatch))
   site
 }
 
 fn cleared_site() -> Site {
   var site = loading_site()
-  site.play(:finish)
-  site.play(:wake(:door))
+  play(edit site, :finish)
+  play(edit site, :wake(:door))
   site
 }
 
@@ -24,39 +20,39 @@ test "a trailer docks, loads and leaves" {
 
   var site = cleared_site()
   expect site.equipment == Equipment { is_lamp_on: false, is_hook_on: false, signal: :go }
-  site.play(:leave)
+  play(edit site, :leave)
   expect site.departures == 1 and not site.allows(:dock)
-  site.play(:wake(:dispatch))
+  play(edit site, :wake(:dispatch))
   expect site.allows(:dock)
 }
 
 test "a crash darkens the lamp and the signal, but the hook and the forklift stay" {
   var site = loading_site()
-  for node in Node.all { site.play(:crash(node)) }
+  for node in Node.all { play(edit site, :crash(node)) }
   expect site.equipment == Equipment { is_lamp_on: false, is_hook_on: true, signal: :dark }
   expect site.trailer?.crew == :loading
 
-  for node in Node.all { site.play(:restart(node)) }
+  for node in Node.all { play(edit site, :restart(node)) }
   expect site == loading_site()
 }
 
 test "a controller that's down hears nothing" {
   var site = loading_site()
-  site.play(:crash(:restraint))
-  site.play(:finish)
-  site.play(:wake(:door))
+  play(edit site, :crash(:restraint))
+  play(edit site, :finish)
+  play(edit site, :wake(:door))
   expect site.equipment.is_hook_on and site.saved.restraint.is_holding
 }
 
 test "a failing controller gets only as far as its crash point" {
   point = each(CrashPoint.all)
   var site = loading_site()
-  site.play(:fail_at(:restraint, point))
-  site.play(:wake(:restraint))
+  play(edit site, :fail_at(:restraint, point))
+  play(edit site, :wake(:restraint))
   expect not site.is_down(:restraint)  // It has had nothing to save so far.
 
-  site.play(:finish)
-  site.play(:wake(:door))
+  play(edit site, :finish)
+  play(edit site, :wake(:door))
   expect site.is_down(:restraint)
   expect site.saved.restraint.is_holding == (point == :before_save)
   expect site.equipment.is_hook_on == (point != :before_send)
@@ -65,12 +61,12 @@ test "a failing controller gets only as far as its crash point" {
 
 test "a cleared trailer can leave while dispatch is down, but the next one can't dock" {
   var site = cleared_site()
-  site.play(:crash(:dispatch))
-  site.play(:leave)
+  play(edit site, :crash(:dispatch))
+  play(edit site, :leave)
   expect not site.allows(:dock)
-  site.play(:restart(:dispatch))
+  play(edit site, :restart(:dispatch))
   expect not site.allows(:dock)
-  site.play(:wake(:dispatch))
+  play(edit site, :wake(:dispatch))
   expect site.allows(:dock)
 }
 

@@ -1,28 +1,14 @@
+import ./helpers { Recorder, record_storm }
 import ./needs { Need }
 import ./simulator { Trace }
 import ./site { Crew }
-import ./watcher { Step }
 
-type Unread {}
-
-Unread is Trace {
-  fn command(self, _at: Duration, _command: Command) {}
-  fn step(self, _at: Duration, _step: Step, _arrivals: [Duration]) {}
-}
-
-with Trace = Unread {}
+with Trace = Recorder {}
 
 test "every trailer gets through any storm safely" (seed: u64) {
   var simulation = Simulator.new(seed)
   run(edit simulation, seed, trailers: 4)
   expect simulation.site().departures == 4 and simulation.site().trailer is none
-}
-
-type Recorder { commands: List<Command> = [] }
-
-Recorder is Trace {
-  fn command(edit self, _at: Duration, command: Command) { @commands.push(command) }
-  fn step(self, _at: Duration, _step: Step, _arrivals: [Duration]) {}
 }
 
 // Returns the commands that one move gives to a copy of the simulator.
@@ -64,9 +50,6 @@ test "each restart is followed at once by a message from one of the last three v
 }
 
 test "a long storm tries every fault on every controller" {
-  var simulation = Simulator.new(1), recorder = Recorder {}
-  with Trace = edit recorder { run(edit simulation, 1, trailers: 100) }
-
   var expected: List<Command> = [
     :recover,
     :jam,
@@ -84,7 +67,7 @@ test "a long storm tries every fault on every controller" {
     for point in CrashPoint.all { expected.push(:crash(node, point)) }
   }
 
-  commands = recorder.commands
+  commands = record_storm(1, trailers: 100).commands
   expect expected.filter(command => not commands.has(command)) == []
 
   // Random runs don't use the crank.
@@ -104,25 +87,17 @@ test "a long storm tries every fault on every controller" {
   expect commands.count(command => command is :recover) > 100
 }
 
-// Notes what the crew had done and whether the hook was on, whenever it's jammed during a visit.
-type JamLog { seen: Set<(Crew, Bool)> = Set() }
-
-JamLog is Trace {
-  fn command(self, _at: Duration, _command: Command) {}
-
-  fn step(edit self, _at: Duration, step: Step, _arrivals: [Duration]) {
+test "a long storm jams the hook in both positions, at every stage of a visit" {
+  // What the crew had done and whether the hook was on, whenever it was jammed during a visit.
+  var seen = Set<(Crew, Bool)>()
+  for step in record_storm(1, trailers: 100).steps {
     site = step.after
     if site.is_hook_jammed and site.trailer is some(trailer) and not trailer.is_cleared {
-      @seen.add((trailer.crew, site.equipment.is_hook_on))
+      seen.add((trailer.crew, site.equipment.is_hook_on))
     }
   }
-}
-
-test "a long storm jams the hook in both positions, at every stage of a visit" {
-  var simulation = Simulator.new(1), log = JamLog {}
-  with Trace = edit log { run(edit simulation, 1, trailers: 100) }
 
   // A forklift is never inside with the hook off.
   expected = Crew.all.flat_map(crew => [(crew, true), (crew, false)])
-  expect log.seen == Set.of(expected.filter(pair => pair != (:loading, false)))
+  expect seen == Set.of(expected.filter(pair => pair != (:loading, false)))
 }
