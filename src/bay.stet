@@ -6,7 +6,7 @@ must only panic explicitly
 
 import ./leads
 import ./protocol { Message, Node }
-import ./site { Equipment, Event, Saved, Site }
+import ./site { Equipment, Event, Outgoing, Saved, Site }
 
 pub type Bay { pub readonly site: Site = Site {}, sent: Set<Message> = Set() }
   // Departure is never authorized while loading is permitted.
@@ -77,8 +77,7 @@ pub fn Bay.allows(self, event: Event) -> Bool {
   }
 }
 
-// Returns the message that the event caused a controller to send.
-pub fn Bay.apply(edit self, event: Event) -> Message? {
+pub fn Bay.apply(edit self, event: Event) -> Outgoing {
   require @allows(event)
 
   // The hook comes off only after the door has confirmed that this trailer's loading is over.
@@ -119,7 +118,7 @@ pub fn Bay.apply(edit self, event: Event) -> Message? {
   // A message from the visit of a trailer that has left changes nothing, and any answer to it is
   // just as old.
   claim if event is :deliver(message) and message.visit <= old @site.departures {
-    @site == old @site and (result is none or result?.visit == message.visit)
+    @site == old @site and (result.message() is none or result.message()?.visit == message.visit)
   }
 
   // No crash or stray message takes back a decision that has been saved.
@@ -134,30 +133,31 @@ pub fn Bay.apply(edit self, event: Event) -> Message? {
   claim if leads.is_running(old @site)
       and event is :wake(_) | :deliver(_)
       and leads.is_owed(@site) {
-    leads.is_owed(old @site)
-      and every lead: Event { leads.is_kept(lead, old @site, event, @site, result) }
+    leads.is_owed(old @site) and every lead: Event {
+      leads.is_kept(lead, old @site, event, @site, result.message())
+    }
   }
 
   // The network forgets no message, and invents none.
   claim every message: Message {
-    @was_sent(message) == ((old self).was_sent(message) or result == message)
+    @was_sent(message) == ((old self).was_sent(message) or result == :sent(message))
   }
 
   // A message carries the number of the latest trailer to dock, or of an earlier one. So once a
   // trailer has left, all that was sent during its visit counts as old in the claim above.
-  claim if result is some(message) {
+  claim if result is :sent(message) {
     message.visit <= @site.departures + if @site.trailer is none { 0 } else { 1 }
   }
 
   // Only the controller that woke or was sent to can save or send, and only if it's up.
   claim every node: Node {
     if actor(event) != node or (old @site).is_down(node) {
-      has_same_memory(node, old @site.saved, @site.saved) and result?.kind.from != node
+      has_same_memory(node, old @site.saved, @site.saved) and result.message()?.kind.from != node
     }
   }
 
   outgoing = @site.apply(event)
-  if outgoing is some(message) { @sent.add(message) }
+  if outgoing is :sent(message) { @sent.add(message) }
   outgoing
 }
 

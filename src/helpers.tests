@@ -1,9 +1,8 @@
 // What the tests of several modules share.
 import ./bay { Bay }
 import ./commands { Command }
-import ./protocol { Message }
 import ./simulator { Simulator, Trace }
-import ./site { Event, Site }
+import ./site { Event, Outgoing, Site }
 import ./storm
 import ./watcher { Step }
 
@@ -21,18 +20,18 @@ pub fn record_storm(seed: u64, trailers: Size) -> Recorder {
   recorder
 }
 
-pub trait Playable { take_step(edit self, event: Event) -> Message? }
+pub trait Playable { take_step(edit self, event: Event) -> Outgoing }
 
 pub Bay is Playable {
-  fn take_step(edit self, event: Event) -> Message? { @apply(event) }
+  fn take_step(edit self, event: Event) -> Outgoing { @apply(event) }
 }
 
 pub Site is Playable {
-  fn take_step(edit self, event: Event) -> Message? { @apply(event) }
+  fn take_step(edit self, event: Event) -> Outgoing { @apply(event) }
 }
 
 // Applies an event, and then delivers each message that follows from it.
 pub fn play<T: Playable>(edit place: T, event: Event) {
   var next = place.take_step(event)
-  while next is some(message) { next = place.take_step(:deliver(message)) }
+  while next is :sent(message) { next = place.take_step(:deliver(message)) }
 }

@@ -14,7 +14,7 @@ pub fn command_line(at: Duration, command: Command) -> Text {
 // Shows the equipment as the step left it. Returns none for a step with nothing to tell.
 pub fn step_line(at: Duration, step: Step, arrivals: [Duration]) -> Text? {
   var story = try what_happened(step)
-  if step.sent is some(message) { story.add(", sends {message} [{fate(arrivals)}]") }
+  if step.outgoing is :sent(message) { story.add(", sends {message} [{fate(arrivals)}]") }
 
   equipment = step.after.equipment
   lamp = on_or_off(equipment.is_lamp_on).pad_end(4)
@@ -47,7 +47,7 @@ fn what_happened(step: Step) -> Text? {
     :crash(node) => "{node} crashes"
     :fail_at(_, _) => none
     :restart(node) => "{node} restarts with {state_of(node, step.after.saved)}"
-    :wake(_) if step.after == step.before and step.sent is none => none
+    :wake(_) if step.after == step.before and step.outgoing is :nothing => none
     :wake(node) => "{node} wakes{reaction(node, step)}"
     :deliver(message) => delivery(message, step)
   }
@@ -58,15 +58,8 @@ fn delivery(message: Message, step: Step) -> Text {
   if step.before.is_down(node) { return "{node} is down, and misses {message}" }
   age = if step.delivers_old_message() { " from an earlier visit" } else { "" }
   effect = if step.after == step.before { ", no change" } else { reaction(node, step) }
-  hitch = if withholds_release(message, step) { ", but the hook is jammed" } else { "" }
+  hitch = if step.outgoing is :withheld { ", but the hook is jammed" } else { "" }
   "{node} gets {message}{age}{effect}{hitch}"
-}
-
-// The restraint's answer was `released`, and it didn't crash, but nothing went out.
-fn withholds_release(message: Message, step: Step) -> Bool {
-  if step.sent is not none or step.after.is_down(:restraint) { return false }
-  var restraint = copy step.before.saved.restraint
-  restraint.receive(message)?.kind == :released
 }
 
 fn reaction(node: Node, step: Step) -> Text {

@@ -57,7 +57,7 @@ pub fn recover(edit bay: Bay, turns: [Turn]) -> Int {
 
     if not bay.allows(event) { continue }
     _ = this_round.swap_remove(event)
-    if bay.apply(event) is some(message) { next_round.add(:deliver(message)) }
+    if bay.apply(event) is :sent(message) { next_round.add(:deliver(message)) }
     if this_round.is_empty() {
       rounds += 1
       this_round = replace(edit next_round, wakes())

@@ -33,7 +33,7 @@ pub fn Restraint.wake(self) -> Message? {
 
 // Reads the hook's sensor just before a message goes out, and returns the one that's really sent.
 // What was saved only says where the hook should be.
-pub fn confirm(message: Message, is_hook_on: Bool) -> Message? {
+pub fn report(message: Message, is_hook_on: Bool) -> Message? {
   match message.kind {
     :hooked if not is_hook_on => Message { kind: :jammed, visit: message.visit }
     :released if is_hook_on => none

@@ -26,7 +26,7 @@ test "the restraint ignores an earlier visit" {
   expect restraint == before
 }
 
-test confirm {
+test report {
   Message { kind: :hooked, visit: 2 }, true    => Message { kind: :hooked, visit: 2 }
   Message { kind: :hooked, visit: 2 }, false   => Message { kind: :jammed, visit: 2 }
   Message { kind: :released, visit: 2 }, true  => none

@@ -317,10 +317,14 @@ fn Simulator.step(edit self, event: Event) {
   }
 
   before = @bay.site
-  sent = @bay.apply(event)
-  step = Step { before, event, after: @bay.site, sent }
+  outgoing = @bay.apply(event)
+  step = Step { before, event, after: @bay.site, outgoing }
   if event is :wake(node) | :restart(node) { @alarms[Int(node)] = @now + wake_interval }
-  arrivals: List<Duration> = if sent is some(message) { @network.send(message, @now) } else { [] }
+  arrivals: List<Duration> = if outgoing is :sent(message) {
+    @network.send(message, @now)
+  } else {
+    []
+  }
 
   Trace.step(@now, step, arrivals)
   if @watcher.inspect(step) is some(violation) { fail Stop.unsafe(violation) }

@@ -44,6 +44,16 @@ pub type Event =
   | wake(Node)  // The controller reads its sensor, and repeats any unanswered question.
   | deliver(Message)
 
+// What an event caused a controller to send.
+pub type Outgoing =
+  | nothing
+  | sent(Message)
+  | withheld  // The restraint would have sent `released`, but sensed that the hook was still on.
+
+pub fn Outgoing.message(self) -> Message? {
+  if self is :sent(message) { message } else { none }
+}
+
 pub data Site {
   saved: Saved = Saved {},
   power: [Power; 3] = [:up, :up, :up],  // In the order of Node's cases.
@@ -77,8 +87,7 @@ pub fn Site.allows(self, event: Event) -> Bool {
   }
 }
 
-// Returns the message that the event caused a controller to send.
-pub fn Site.apply(edit self, event: Event) -> Message? {
+pub fn Site.apply(edit self, event: Event) -> Outgoing {
   require @allows(event)
 
   match event {
@@ -113,7 +122,7 @@ pub fn Site.apply(edit self, event: Event) -> Message? {
     }
   }
 
-  none
+  :nothing
 }
 
 // Each controller gets only its own state and its own sensor.
@@ -139,16 +148,16 @@ fn Saved.receive(edit self, message: Message, trailer: Trailer?) -> Message? {
 fn is_crew_done(trailer: Trailer?) -> Bool { trailer?.crew is some(:finished | :refused) }
 
 // Saves, drives the equipment and sends, in that order, as far as the controller gets.
-fn Site.carry_out(edit self, node: Node, next: Saved, message: Message?) -> Message? {
+fn Site.carry_out(edit self, node: Node, next: Saved, message: Message?) -> Outgoing {
   if next != @saved {
-    if @crashes_at(node, :before_save) { return none }
+    if @crashes_at(node, :before_save) { return :nothing }
     @saved = next
-    if @crashes_at(node, :before_output) { return none }
+    if @crashes_at(node, :before_output) { return :nothing }
     @drive_equipment(node)
-    if @crashes_at(node, :before_send) { return none }
+    if @crashes_at(node, :before_send) { return :nothing }
   }
 
-  if node is :restraint { restraint.confirm(try message, @equipment.is_hook_on) } else { message }
+  if message is some(intended) { @send(node, intended) } else { :nothing }
 }
 
 fn Site.crashes_at(edit self, node: Node, point: CrashPoint) -> Bool {
@@ -178,5 +187,16 @@ fn Site.drive_equipment(edit self, node: Node) {
   if edit @trailer is some(trailer) {
     if @equipment.is_lamp_on and trailer.crew is :waiting { trailer.crew = :loading }
     if @equipment.signal is :go { trailer.is_cleared = true }
+  }
+}
+
+// The restraint reads the hook's sensor first, since a jam may have kept the hook from moving.
+fn Site.send(self, node: Node, intended: Message) -> Outgoing {
+  match node {
+    :door | :dispatch => :sent(intended)
+    :restraint => match restraint.report(intended, @equipment.is_hook_on) {
+      some(message) => :sent(message)
+      none => :withheld
+    }
   }
 }

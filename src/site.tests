@@ -81,8 +81,8 @@ test "each of a visit's seven decisions can be cut short at each crash point" {
       before = copy site
       var failed = copy site
       _ = failed.apply(:fail_at(node, point))
-      expect failed.apply(step) is none
-      next = site.apply(step).map(message => Event.deliver(message))
+      expect failed.apply(step) is :nothing
+      next = site.apply(step).message().map(message => Event.deliver(message))
 
       // It's as if the controller had crashed just before the step, or else just after it.
       var expected = if point is :before_send { copy site } else { copy before }

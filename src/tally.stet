@@ -31,7 +31,7 @@ pub Tally is Trace {
     if step.event is :jam { @jams += 1 }
     if step.delivers_old_message() { @old += 1 }
 
-    if step.sent is not none {
+    if step.outgoing is :sent(_) {
       @sent += 1
       if arrivals.size == 0 { @lost += 1 }
       if arrivals.size > 1 { @repeated += 1 }

@@ -1,10 +1,9 @@
 // The simulator's safety check, which looks at every step. It's written from the rules in NOTES.md
 // and shares no code with the proof, so it still catches a change to the controllers that nobody
 // has tried to prove.
-import ./protocol { Message }
-import ./site { Event, Site }
+import ./site { Event, Outgoing, Site }
 
-pub data Step { before: Site, event: Event, after: Site, sent: Message? = none }
+pub data Step { before: Site, event: Event, after: Site, outgoing: Outgoing = :nothing }
 
 pub table Violation     | meaning: Str {
   cleared_while_loading | "departure is authorized while loading is permitted"
@@ -25,7 +24,7 @@ pub fn Watcher.new() -> Watcher { Watcher {} }
 // Returns the first rule that the step breaks.
 pub fn Watcher.inspect(edit self, step: Step) -> Violation? {
   visit = step.before.trailer_number()
-  if step.sent is some(message) and message.kind is :closed and message.visit == visit {
+  if step.outgoing is :sent(message) and message.kind is :closed and message.visit == visit {
     @closed_visit = visit
   }
 
@@ -34,7 +33,7 @@ pub fn Watcher.inspect(edit self, step: Step) -> Violation? {
   has_released = step.before.equipment.is_hook_on and not step.after.equipment.is_hook_on
   if has_released and @closed_visit != visit { return :released_unconfirmed }
 
-  sends_news = step.sent is some(message) and message.visit > step.before.departures
+  sends_news = step.outgoing is :sent(message) and message.visit > step.before.departures
   has_effect = step.after != step.before or sends_news
   if step.delivers_old_message() and has_effect { return :old_message_acted_on }
 

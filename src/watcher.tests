@@ -1,6 +1,6 @@
 import ./bay { Bay }
 import ./door { Door }
-import ./protocol { Kind, Node }
+import ./protocol { Kind, Message, Node }
 import ./site { CrashPoint, Crew, Equipment, Saved, Trailer }
 
 // The real controllers never break a rule, so these tests show the watcher steps made by hand.
@@ -46,8 +46,8 @@ test "it catches a release that the door confirmed only for another trailer" {
   visit = each(1, 2)
   before = Site { ..hooked_site, departures: 1 }
   var watcher = Watcher.new()
-  sent = Message { kind: :closed, visit }
-  expect watcher.inspect(Step { before, event: :wake(:door), after: before, sent }) is none
+  outgoing = Outgoing.sent(Message { kind: :closed, visit })
+  expect watcher.inspect(Step { before, event: :wake(:door), after: before, outgoing }) is none
 
   verdict =
     watcher.inspect(Step { before, event: :wake(:restraint), after: Site { departures: 1 } })
@@ -63,7 +63,7 @@ test "it passes a release just if the door closed this visit while it lasted" (h
     match news {
       :sent(kind, visit) => {
         sent = Message { kind, visit }
-        step = Step { before: site, event: :wake(kind.from), after: site, sent }
+        step = Step { before: site, event: :wake(kind.from), after: site, outgoing: :sent(sent) }
         expect watcher.inspect(step) is none
         sent_in_visit.add(sent)
       }
@@ -104,7 +104,7 @@ test "it lets an old message get an old answer, but not one about the present vi
     before: site,
     event,
     after: site,
-    sent: Message { kind: :closed, visit },
+    outgoing: :sent(Message { kind: :closed, visit }),
   })
 
   expect verdict == if visit == 1 { none } else { :old_message_acted_on }
@@ -131,8 +131,8 @@ test "it catches any kind of clearance that the door confirmed only for another 
   crew = each(Crew.finished, :refused)
   before = Site { trailer: Trailer { crew }, departures: 1 }
   var watcher = Watcher.new(), after = copy before
-  sent = Message { kind: :closed, visit }
-  expect watcher.inspect(Step { before, event: :wake(:door), after, sent }) is none
+  outgoing = Outgoing.sent(Message { kind: :closed, visit })
+  expect watcher.inspect(Step { before, event: :wake(:door), after, outgoing }) is none
 
   match each(0..3) {
     0 => after.equipment.signal = :go
@@ -165,8 +165,8 @@ test "the real controllers break no rule in any state that two trailers can reac
     for event in events {
       if not bay.allows(event) or (event is :dock and bay.site.departures == 2) { continue }
       var next_bay = bay, next_watcher = watcher
-      sent = next_bay.apply(event)
-      expect next_watcher.inspect(Step { before: bay.site, event, after: next_bay.site, sent })
+      outgoing = next_bay.apply(event)
+      expect next_watcher.inspect(Step { before: bay.site, event, after: next_bay.site, outgoing })
         is none
 
       state = (next_bay.site, messages.map(message => next_bay.was_sent(message)), next_watcher)
