@@ -6,7 +6,7 @@ must only panic explicitly
 
 import ./leads
 import ./protocol { Message, Node }
-import ./site { Equipment, Event, Outgoing, Saved, Site }
+import ./site { Equipment, Event, Obstacle, Outgoing, Saved, Site }
 
 pub type Bay { pub readonly site: Site = Site {}, sent: Set<Message> = Set() }
   // Departure is never authorized while loading is permitted.
@@ -68,13 +68,24 @@ pub fn Bay.allows(self, event: Event) -> Bool {
 
   claim if event is :dock and @site.trailer is none and @site.equipment.signal is :enter { result }
 
+  @obstacle_to(event) is none
+}
+
+pub fn Bay.obstacle_to(self, event: Event) -> Obstacle? {
   match event {
-    :deliver(message) => @was_sent(message)
-    // Even by hand, the hook may not come off until the door has confirmed that loading is over.
-    :wind =>
-      @site.allows(event) and @was_sent(Message { kind: :closed, visit: @site.trailer_number() })
-    else => @site.allows(event)
+    :deliver(message) => if @was_sent(message) { none } else { :never_sent(message) }
+    :wind => @obstacle_to_winding()
+    else => @site.obstacle_to(event)
   }
+}
+
+// The crank is for a hook that's jammed on. Even by hand, that may not come off until the door has
+// confirmed that loading is over.
+fn Bay.obstacle_to_winding(self) -> Obstacle? {
+  if not @site.is_hook_jammed { return :not_jammed }
+  if not @site.equipment.is_hook_on { return :already_off }
+  if not @was_sent(Message { kind: :closed, visit: @site.trailer_number() }) { return :unconfirmed }
+  none
 }
 
 pub fn Bay.apply(edit self, event: Event) -> Outgoing {

@@ -137,7 +137,7 @@ fn report_all_clear() -> u8 {
 }
 
 fn report_stop(place: Str, simulator: Simulator, stop: Stop) -> u8 {
-  reason = narration.explain(stop, simulator.site())
+  reason = narration.explain(stop)
   complain(run_failed, "{place}, at {narration.seconds(simulator.now)}: {reason}")
 }
 

@@ -2,7 +2,7 @@
 import ./commands { Command, on_or_off }
 import ./protocol { Message, Node }
 import ./simulator { Stop }
-import ./site { Event, Saved, Site }
+import ./site { Obstacle, Saved }
 import ./watcher { Step }
 
 pub const heading = "     time  lamp  hook  signal"
@@ -22,12 +22,11 @@ pub fn step_line(at: Duration, step: Step, arrivals: [Duration]) -> Text? {
   "{seconds(at).pad_start(9)}  {lamp}  {hook}  {equipment.signal.name.pad_end(6)}  {story}"
 }
 
-// Takes the site as it was when the run stopped.
-pub fn explain(stop: Stop, site: Site) -> Text {
+pub fn explain(stop: Stop) -> Text {
   match stop {
     :unsafe(violation) => "UNSAFE: {violation.meaning}"
     :stuck(need) => "STUCK: {need.meaning} in time, though the faults had ended"
-    :impossible(event) => why_impossible(event, site)
+    :impossible(obstacle) => why_impossible(obstacle)
     :unmet(condition) => "expected {condition}"
   }
 }
@@ -98,19 +97,18 @@ fn fate(arrivals: [Duration]) -> Text {
   if arrivals.is_empty() { "lost" } else { "due {arrivals.map(due => seconds(due)).join(" and ")}" }
 }
 
-fn why_impossible(event: Event, site: Site) -> Text {
-  match event {
-    :dock => "the bay isn't free"
-    :finish => "no crew is loading"
-    :refuse => "no trailer is waiting to load"
-    :leave => "no trailer is cleared to leave"
-    :jam => "the hook is already jammed"
-    :free => "the hook isn't jammed"
-    :wind if not site.is_hook_jammed => "the hook isn't jammed"
-    :wind if not site.equipment.is_hook_on => "the hook is already off"
-    :wind => "the door hasn't confirmed that loading is over"
-    :crash(node) | :fail_at(node, _) | :wake(node) => "{node} is already down"
-    :restart(node) => "{node} isn't down"
-    :deliver(message) => "{message} was never sent, so it can't be replayed"
+fn why_impossible(obstacle: Obstacle) -> Text {
+  match obstacle {
+    :bay_not_free => "the bay isn't free"
+    :nobody_loading => "no crew is loading"
+    :nobody_waiting => "no trailer is waiting to load"
+    :nobody_cleared => "no trailer is cleared to leave"
+    :already_jammed => "the hook is already jammed"
+    :not_jammed => "the hook isn't jammed"
+    :already_off => "the hook is already off"
+    :unconfirmed => "the door hasn't confirmed that loading is over"
+    :already_down(node) => "{node} is already down"
+    :not_down(node) => "{node} isn't down"
+    :never_sent(message) => "{message} was never sent, so it can't be replayed"
   }
 }

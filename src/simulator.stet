@@ -7,7 +7,7 @@ import ./leads
 import ./needs { Need }
 import ./network { Network }
 import ./protocol { Message, Node }
-import ./site { Event, Site }
+import ./site { Event, Obstacle, Site }
 import ./watcher { Step, Violation, Watcher }
 
 // How long a controller sleeps, unless its sensor changes first.
@@ -31,8 +31,8 @@ pub port Trace {
 // Why a run ended early.
 pub type Stop =
   | unsafe(Violation)
-  | stuck(Need)        // The faults ended, and the controllers still missed their deadline.
-  | impossible(Event)  // The scenario asked for something that can't happen at that point.
+  | stuck(Need)           // The faults ended, and the controllers still missed their deadline.
+  | impossible(Obstacle)  // The scenario asked for something that can't happen at that point.
   | unmet(Condition)
 
 data Deadline { need: Need, due: Duration }
@@ -274,7 +274,7 @@ fn Simulator.cause(edit self, event: Event) {
     @carries_on_from(old self)
   }
 
-  if not @bay.allows(event) { fail Stop.impossible(event) }
+  if @bay.obstacle_to(event) is some(obstacle) { fail Stop.impossible(obstacle) }
   @step(event)
   if woken_by(event) is some(node) and not @bay.site.is_down(node) { @step(:wake(node)) }
   @admit_trailer()

@@ -53,8 +53,8 @@ test "time passes while every controller is down" {
 
 test "a scenario stops at what can't happen, or doesn't" {
   unsent = Message { kind: :closed, visit: 1 }
-  expect after(start_loading + [:leave]) fails Stop.impossible(:leave)
-  expect after(start_loading + [:replay(unsent)]) fails Stop.impossible(:deliver(_))
+  expect after(start_loading + [:leave]) fails Stop.impossible(:nobody_cleared)
+  expect after(start_loading + [:replay(unsent)]) fails Stop.impossible(:never_sent(_))
   expect after([:arrive, :check(:lamp(true), 199ms)]) fails Stop.unmet(:lamp(true))
 }
 
@@ -182,7 +182,7 @@ test "a trailer can be refused only while it's docked and its lamp has never com
     start_loading + [:finish],
     [:crash(:door, :before_send), :arrive, :wait(1s)],
   )
-  expect after(commands + [:refuse]) fails Stop.impossible(:refuse)
+  expect after(commands + [:refuse]) fails Stop.impossible(:nobody_waiting)
 }
 
 test "a refusal leaves with its trailer, and the next one loads" {

@@ -44,6 +44,20 @@ pub type Event =
   | wake(Node)  // The controller reads its sensor, and repeats any unanswered question.
   | deliver(Message)
 
+// Why an event can't happen.
+pub type Obstacle =
+  | bay_not_free
+  | nobody_loading
+  | nobody_waiting
+  | nobody_cleared
+  | already_jammed
+  | not_jammed
+  | already_off
+  | unconfirmed  // The door hasn't sent `closed` for this trailer.
+  | already_down(Node)
+  | not_down(Node)
+  | never_sent(Message)
+
 // What an event caused a controller to send.
 pub type Outgoing =
   | nothing
@@ -72,20 +86,26 @@ pub fn Site.trailer_number(self) -> Int { @departures + 1 }
 
 // Drivers obey the signal and nothing else. In particular, they don't look for a hook or a
 // forklift.
-pub fn Site.allows(self, event: Event) -> Bool {
+pub fn Site.obstacle_to(self, event: Event) -> Obstacle? {
   match event {
-    :dock => @trailer is none and @equipment.signal is :enter
-    :finish => @trailer?.crew == :loading
-    :refuse => @trailer?.crew == :waiting
-    :leave => @trailer?.is_cleared == true
-    :jam => not @is_hook_jammed
-    :free => @is_hook_jammed
-    :wind => @is_hook_jammed and @equipment.is_hook_on
-    :crash(node) | :fail_at(node, _) | :wake(node) => not @is_down(node)
-    :restart(node) => @is_down(node)
-    :deliver(_) => true
+    :dock => unless(@trailer is none and @equipment.signal is :enter, :bay_not_free)
+    :finish => unless(@trailer?.crew == :loading, :nobody_loading)
+    :refuse => unless(@trailer?.crew == :waiting, :nobody_waiting)
+    :leave => unless(@trailer?.is_cleared == true, :nobody_cleared)
+    :jam => unless(not @is_hook_jammed, :already_jammed)
+    :free => unless(@is_hook_jammed, :not_jammed)
+    :crash(node) | :fail_at(node, _) | :wake(node) =>
+      unless(not @is_down(node), :already_down(node))
+    :restart(node) => unless(@is_down(node), :not_down(node))
+    :wind | :deliver(_) => none  // These depend on what has been sent, so the Bay decides them.
   }
 }
+
+fn unless(is_possible: Bool, obstacle: Obstacle) -> Obstacle? {
+  if is_possible { none } else { obstacle }
+}
+
+pub fn Site.allows(self, event: Event) -> Bool { @obstacle_to(event) is none }
 
 pub fn Site.apply(edit self, event: Event) -> Outgoing {
   require @allows(event)
