@@ -1,6 +1,9 @@
 // States that the bay recovers from any state, whatever order the controllers wake in and the
 // messages arrive in. It assumes nothing about time, so it also holds for timers and networks that
 // aren't the simulator's.
+//
+// This module is here for its claims, and only its tests run it. A scenario's `recover` command
+// runs Simulator.recover.
 must only panic explicitly
 
 import ./bay { Bay }
@@ -15,7 +18,7 @@ pub type Turn = wake(Node) | deliver(Message)
 // round lasts until each controller has woken, and each message that was sent in the round before
 // has arrived. It may hold any number of other turns, so any recovered network keeps making rounds.
 // A jammed hook is left as it is.
-pub fn recover(edit bay: Bay, turns: [Turn]) -> Int {
+pub fn play_rounds(edit bay: Bay, turns: [Turn]) -> Int {
   // A finished or refused trailer gets to leave, unless the hook is jammed on.
   claim if result >= 4 and old bay.site.trailer?.crew == :finished {
     bay.allows(:leave) or leads.is_jammed_on(old bay.site)

@@ -24,7 +24,7 @@ test "recovery alone takes trailers through, though every message before it is l
         turns.append(shuffled)
       }
 
-      expect recover(edit bay, turns) >= 4
+      expect play_rounds(edit bay, turns) >= 4
     }
   }
 
@@ -42,7 +42,7 @@ test "a round waits for every controller, and for the messages of the round befo
   )
   var bay = Bay.new()
   _ = bay.apply(:dock)
-  expect recover(edit bay, turns) == rounds
+  expect play_rounds(edit bay, turns) == rounds
 }
 
 test "recovery clears a refused trailer with the hook jammed off, but not jammed on" {
@@ -50,11 +50,11 @@ test "recovery clears a refused trailer with the hook jammed off, but not jammed
   var bay = Bay.new()
   _ = bay.apply(:dock)
   if is_hook_on {
-    _ = recover(edit bay, [:wake(:dispatch), :deliver(Message { kind: :docked, visit: 1 })])
+    _ = play_rounds(edit bay, [:wake(:dispatch), :deliver(Message { kind: :docked, visit: 1 })])
   }
 
   for event in [Event.jam, :refuse] { _ = bay.apply(event) }
 
-  expect recover(edit bay, List.filled(5, round()).join([])) >= 5
+  expect play_rounds(edit bay, List.filled(5, round()).join([])) >= 5
   expect bay.allows(:leave) == not is_hook_on
 }
