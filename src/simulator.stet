@@ -161,6 +161,7 @@ pub fn Simulator.run(edit self, command: Command) {
   }
 }
 
+// Ends every fault. The network comes first, so that it loses nothing that the other repairs send.
 fn Simulator.recover(edit self) {
   claim if succeeds { Simulator.step never failed }
   claim never fails Stop.stuck(_)
@@ -169,12 +170,14 @@ fn Simulator.recover(edit self) {
     @network.delivers_within() == 100ms and not @bay.site.is_hook_jammed
   }
 
+  // As with any change to the network, the old deadline was worked out for other delays. No time
+  // passes below, so the steps there keep this one up to date.
   @network.recover()
   @restart_deadline()
   if @bay.site.is_hook_jammed { @cause(:free) }
 
   for at, node in Node.all {
-    invariant if (old self).is_sound() { @is_recovering() }
+    invariant if (old self).is_sound() { @is_sound() }
     invariant every other in Node.all[..at] { @bay.site.power_of(other) is not :failing(_) }
 
     if @bay.site.power_of(node) is :failing(_) { @cause(:crash(node)) }
@@ -182,15 +185,13 @@ fn Simulator.recover(edit self) {
 
   for at, node in Node.all {
     invariant @network.delivers_within() == 100ms and @now == old @now
-    invariant if (old self).is_sound() { @is_recovering() }
+    invariant if (old self).is_sound() { @is_sound() }
     invariant not @bay.site.is_hook_jammed
     invariant every other: Node { @bay.site.power_of(other) is not :failing(_) }
     invariant every other in Node.all[..at] { not @bay.site.is_down(other) }
 
     if @bay.site.is_down(node) { @cause(:restart(node)) }
   }
-
-  @restart_deadline()
 }
 
 // Moves on to the next arrival or alarm. If there's none by `limit`, moves to that and returns
@@ -247,21 +248,31 @@ fn Simulator.update_deadline(edit self) {
 
 // Makes an event happen, and then whatever follows from it at the same moment.
 fn Simulator.cause(edit self, event: Event) {
+  // It never blames an expectation, so a `within` fails only when its time is over.
   claim never fails Stop.unmet(_)
+
+  // It doesn't hide the watcher's objection to any of its steps.
   claim if succeeds { Simulator.step never failed }
+
+  // No time passes, so no deadline can be missed here.
   claim @now == old @now and not fails Stop.stuck(_)
+
+  // A network that can't lose a message stays as good, so `recover` only has to mend it once.
   claim if (old @network).delivers_within() is some(longest) {
     @network.delivers_within() == longest
   }
 
+  // A controller that `recover` has brought back stays up while it sees to the others.
   claim every node: Node {
     if succeeds { has_due_power(node, old @bay.site, event, @bay.site) }
   }
 
+  // The hook doesn't jam or come free by itself, so one that `recover` has freed stays free.
   claim if succeeds and event is not :jam {
     @bay.site.is_hook_jammed == (old @bay.site.is_hook_jammed and event is not :free)
   }
 
+  // A winding leaves a trailer that waits to be cleared with no jam in its way, so it can be timed.
   claim if succeeds and event is :wind {
     leads.is_jammed_off(@bay.site)
       and @bay.site.trailer is some(trailer)
@@ -269,7 +280,10 @@ fn Simulator.cause(edit self, event: Event) {
       and not trailer.is_cleared
   }
 
+  // The controllers can still meet their deadline, and no trailer that could dock is left queued.
   claim if (old self).is_on_course(event) and succeeds { @is_sound() }
+
+  // A wake, a message or a docking doesn't put the deadline off, or undo a need that was met.
   claim if (old self).is_on_course(event) and (old self).is_routine(event) and succeeds {
     @carries_on_from(old self)
   }
@@ -328,5 +342,20 @@ fn Simulator.step(edit self, event: Event) {
 
   Trace.step(@now, step, arrivals)
   if @watcher.inspect(step) is some(violation) { fail Stop.unsafe(violation) }
-  if event is :jam | :free | :wind | :refuse { @restart_deadline() } else { @update_deadline() }
+  if restarts_deadline(event) { @restart_deadline() } else { @update_deadline() }
+}
+
+// The time allowed is for one chain of messages, so it starts again when an event from outside may
+// call for a different chain.
+fn restarts_deadline(event: Event) -> Bool {
+  match event {
+    // These change what the restraint will sense, and so what it can send.
+    :jam | :free | :wind => true
+    // The trailer now waits to be cleared instead of loaded.
+    :refuse => true
+    // These matter only if they meet a need or make one, which update_deadline sees.
+    :dock | :finish | :leave | :wake(_) | :deliver(_) => false
+    // It also sees that there's no deadline while a controller is down or set to crash.
+    :crash(_) | :fail_at(_, _) | :restart(_) => false
+  }
 }

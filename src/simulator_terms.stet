@@ -118,13 +118,6 @@ spec fn Simulator.is_routine(self, event: Event) -> Bool {
   event is :dock or (event is :wake(_) | :deliver(_) and @deadline?.need == @need_due())
 }
 
-// The network has been mended, so a deadline that's running may be out of date.
-spec fn Simulator.is_recovering(self) -> Bool {
-  @keeps_time()
-    and not @keeps_queue_waiting()
-    and (@deadline is none or leads.is_running(@bay.site))
-}
-
 // Only a crash or a restart changes a controller's power, unless it was set to crash.
 spec fn has_due_power(node: Node, before: Site, event: Event, after: Site) -> Bool {
   power = after.power_of(node)
