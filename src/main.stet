@@ -4,7 +4,7 @@ import io
 import system
 import ./commands { Command }
 import ./narration
-import ./scenario
+import ./scenario { Line }
 import ./simulator { Simulator, Stop, Trace }
 import ./storm
 import ./tally { Tally }
@@ -77,32 +77,33 @@ fn run_scenario(file: cli.FileOrDash, options: RunOptions) -> u8 {
 
   if lines.is_empty() { return complain(bad_input, "the scenario has no commands") }
 
-  var simulator = Simulator.new(options.seed)
+  play_and_print(:written(lines), options.seed, options.brief)
+}
+
+// Where a run's commands come from.
+type Script = written(List<Line>) | random(trailers: Count)
+
+// Prints a whole trace, from its heading to its verdict.
+fn play_and_print(script: Script, seed: u64, is_brief: Bool) -> u8 {
+  claim if Simulator.run failed _ { result == 1 }
+
+  var simulator = Simulator.new(seed)
   Console.print(narration.heading)
-  with Trace = Printer { is_brief: options.brief } {
-    for line in lines {
-      simulator.run(line.command) catch stop {
-        return report_stop("line {line.number}", simulator, stop)
+  with Trace = Printer { is_brief } {
+    match script {
+      :written(lines) => for line in lines {
+        simulator.run(line.command) catch stop {
+          return report_stop("line {line.number}", simulator, stop)
+        }
+      }
+      :random(trailers) => storm.run(edit simulator, seed, trailers) catch stop {
+        return report_stop("seed {seed}", simulator, stop)
       }
     }
   }
 
-  report_unused_faults(simulator)
-  report_all_clear()
-}
-
-fn run_random(options: RandomOptions) -> u8 {
-  claim if Simulator.run failed _ { result == 1 }
-
-  var simulator = Simulator.new(options.seed)
-  Console.print(narration.heading)
-  with Trace = Printer { is_brief: options.brief } {
-    storm.run(edit simulator, options.seed, options.trailers) catch stop {
-      return report_stop("seed {options.seed}", simulator, stop)
-    }
-  }
-
-  report_unused_faults(simulator)
+  // "ok" says nothing of a fault that never fired, so the reader is told of each one.
+  for fault in simulator.unused_faults() { Console.print("unused: {fault}") }
   report_all_clear()
 }
 
@@ -127,10 +128,6 @@ fn run_soak(options: SoakOptions) -> u8 {
   report_all_clear()
 }
 
-fn report_unused_faults(simulator: Simulator) {
-  for fault in simulator.unused_faults() { Console.print("unused: {fault}") }
-}
-
 fn report_all_clear() -> u8 {
   Console.print("ok: every rule held")
   0
@@ -153,7 +150,7 @@ fn main() -> u8 {
   job = cli.read<Job>("dock") catch e { return cli.report(e) }
   match job {
     :run(file, options) => run_scenario(file, options)
-    :random(options) => run_random(options)
+    :random(options) => play_and_print(:random(options.trailers), options.seed, options.brief)
     :soak(options) => run_soak(options)
   }
 }
