@@ -49,7 +49,7 @@ Command is Shown {
       :free => "free hook"
       :wind => "wind hook off"
       :crash(node, none) => "crash {node}"
-      :crash(node, some(point)) => "crash {node} {point.name.replace("_", " ")}"
+      :crash(node, some(point)) => "crash {node} {point.words}"
       :restart(node) => "restart {node}"
       :replay(message) => "replay {message}"
       :inject(:loss(percent)) => "loss {percent}%"

@@ -69,7 +69,7 @@ fn reaction(node: Node, step: Step) -> Text {
 
   if step.before.power_of(node) is :failing(point) and step.after.is_down(node) {
     text.add(hidden_by_crash(step))
-    text.add(", crashes {point.name.replace("_", " ")}")
+    text.add(", crashes {point.words}")
   }
 
   text

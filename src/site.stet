@@ -25,7 +25,11 @@ pub type Crew = waiting | loading | finished | refused
 pub data Trailer { crew: Crew = :waiting, is_cleared: Bool = false }
 
 // A controller saves, then drives its equipment, and then sends. It can crash before any of those.
-pub type CrashPoint = before_save | before_output | before_send
+pub table CrashPoint | words: Str {
+  before_save        | "before save"
+  before_output      | "before output"
+  before_send        | "before send"
+}
 
 // A failing controller works until it next has something to save, and then crashes partway.
 pub type Power = up | failing(CrashPoint) | down
