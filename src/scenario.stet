@@ -45,32 +45,46 @@ pub fn parse(text: Str) -> List<Line> {
     }
   }
 
-  var lines = List<Line>(), longest_run = 0s
-
-  // `lines` doesn't split at a CR alone, so a comment would swallow the commands after it.
-  for index, line in text.replace("\r\n", "\n").replace("\r", "\n").lines() {
-    invariant lines.sum(earlier => most_micros(earlier.command)) == longest_run.micros()
+  var lines = List<Line>(), total_time = 0s
+  for index, line in with_lf_endings(text).lines() {
+    invariant lines.sum(earlier => most_micros(earlier.command)) == total_time.micros()
 
     number = index + 1
-    (code, comment) = line.cut('#')
-    if comment is some(remark) and remark.chars.any(c => lookalike_breaks.has(c)) {
-      fail BadLine { number, problem: :comment_break }
-    }
-
-    if code.is_blank() { continue }
-    command = parse_command(code.words().list()) catch problem { fail BadLine { number, problem } }
-
-    if command is :wait(span) | :check(_, some(span)) { longest_run += span }
-    if longest_run > clock_range { fail BadLine { number, problem: :too_long } }
+    parsed = parse_line(line) catch problem { fail BadLine { number, problem } }
+    command = parsed else continue
+    total_time += time_needed(command)
+    if total_time > clock_range { fail BadLine { number, problem: :too_long } }
     lines.push(Line { number, command })
   }
 
   lines
 }
 
-// How far a command may move the clock.
+// How far a command may move the clock. The claim checks `time_needed` by this, so they stay apart.
 spec fn most_micros(command: Command) -> Int {
   if command is :wait(span) | :check(_, some(span)) { span.micros() } else { 0 }
+}
+
+fn time_needed(command: Command) -> Span {
+  if command is :wait(span) | :check(_, some(span)) { span } else { 0s }
+}
+
+// `lines` doesn't split at a CR alone, so a comment would swallow the commands after it.
+fn with_lf_endings(text: Str) -> Text { text.replace("\r\n", "\n").replace("\r", "\n") }
+
+// Returns none for a line that's blank, or has only a comment.
+fn parse_line(line: Str) -> Command? {
+  code = without_comment(line)
+  if code.is_blank() { none } else { parse_command(code.words().list()) }
+}
+
+fn without_comment(line: Str) -> Str {
+  (code, comment) = line.cut('#')
+  if comment is some(remark) and remark.chars.any(c => lookalike_breaks.has(c)) {
+    fail Problem.comment_break
+  }
+
+  code
 }
 
 fn parse_command(words: [Str]) -> Command {
