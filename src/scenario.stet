@@ -121,8 +121,8 @@ fn parse_node(word: Str) -> Node { Node.from_name(word) else fail Problem.node }
 fn parse_kind(word: Str) -> Kind { Kind.from_name(word) else fail Problem.kind }
 
 fn parse_crash_point(word: Str) -> CrashPoint {
-  words = "before {word}"
-  CrashPoint.all.first_where(point => point.words == words) else fail Problem.crash_point
+  CrashPoint.all.first_where(point => point.words.trim_prefix("before ") == word)
+    else fail Problem.crash_point
 }
 
 fn parse_message(word: Str) -> Message {
