@@ -1,6 +1,7 @@
 #!/bin/sh
-# Tests the built program, $PROGRAM, on the busiest year that the limits allow: both questions are
-# asked every second and arrive twice, up to a day late. It takes a minute or two.
+# Tests the built program, $PROGRAM, on a year in which the network is always busy: both questions
+# are asked every second and arrive twice, up to a day late. It takes a minute or two. The limits
+# allow slower years, and README.md gives one.
 set -eu
 
 "$PROGRAM" run - --brief <<END

@@ -1,6 +1,6 @@
-// The simulator's safety check, which looks at every step. It's written from the rules in NOTES.md
-// and shares no code with the proof, so it still catches a change to the controllers that nobody
-// has tried to prove.
+// The simulator's safety check, which looks at every step. It's written from rules 1 to 6 in
+// NOTES.md and shares no code with the proof, so it still catches a change to the controllers that
+// nobody has tried to prove. It leaves rules 7 and 8, on a wound hook and the signal, to the proof.
 import ./site { Event, Outgoing, Site }
 
 pub data Step { before: Site, event: Event, after: Site, outgoing: Outgoing = :nothing }
