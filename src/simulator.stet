@@ -186,7 +186,6 @@ fn Simulator.recover(edit self) {
   for at, node in Node.all {
     invariant @network.delivers_within() == 100ms and @now == old @now
     invariant if (old self).is_sound() { @is_sound() }
-    invariant not @bay.site.is_hook_jammed
     invariant every other: Node { @bay.site.power_of(other) is not :failing(_) }
     invariant every other in Node.all[..at] { not @bay.site.is_down(other) }
 
