@@ -120,7 +120,7 @@ with `--brief`, where `;` stands for a new line. Another machine or scenario may
 |-|-|
 | `arrive; wait 1y` | 10 to 25 seconds |
 | `repeats 100%; delay 0s to 1d; arrive; wait 1y`, as in slow/busy-year.sh | one to two minutes |
-| `repeats 100%; delay 23h to 1d`, and then `arrive; wait 2d; finish; wait 2d; leave` 91 times | three to five minutes |
+| `repeats 100%; delay 23h to 1d`, and then `arrive; wait 2d; finish; wait 2d; leave` 91 times | two to five minutes |
 
 ## Traces and verdicts
 
