@@ -75,7 +75,8 @@ pub fn Bay.allows(self, event: Event) -> Bool {
   @obstacle_to(event) is none
 }
 
-pub fn Bay.obstacle_to(self, event: Event) -> Obstacle? {
+// This is inline because every step asks it, and hardly any needs the reason.
+pub inline fn Bay.obstacle_to(self, event: Event) -> Obstacle? {
   match event {
     :deliver(message) => if @was_sent(message) { none } else { :never_sent(message) }
     :wind => @obstacle_to_winding()
